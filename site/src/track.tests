@@ -1,0 +1,58 @@
+import ./stretch { paper_width }
+import ./vector { Vector }
+
+test "the second track goes east, north, west and north" {
+  track = Track(2)
+  ends = track.stretches.map(stretch => (stretch.end.center.x, stretch.end.center.y))
+  expect ends == [(100, 0), (200, -100), (100, -200), (0, -300), (0, -370)]
+  expect track.tip() == Point { x: 0, y: -400 }
+}
+
+test "each stretch's center line runs from the last checkpoint to the next" {
+  stretches = Track(most_folds).stretches
+  for i, stretch in stretches {
+    expect i == 0 or stretch.start == stretches[i - 1].end
+    expect (stretch.point_at(0.0) - stretch.start.center.vector()).length() < 1e-6
+    expect (stretch.point_at(stretch.length()) - stretch.end.center.vector()).length() < 1e-6
+  }
+}
+
+test "the new half is the old half, swung round its tip and driven backward" {
+  for folds in 0..most_folds {
+    old_track = Track(folds)
+    stretches = old_track.unfolded().stretches
+    for i in 0..old_track.stretches.size - 1 {
+      original = old_track.stretches[i]
+      expect stretches[i] == original
+
+      twin = stretches[stretches.size - 1 - i]
+      expect twin.start.center == original.end.center.swung_round(old_track.tip())
+      expect twin.end.center == original.start.center.swung_round(old_track.tip())
+    }
+  }
+}
+
+test "the paper nearly touches itself, but never does" {
+  stretches = Track(6).stretches
+  var narrowest = F64.infinity()
+  for i, stretch in stretches {
+    for other in stretches[min(i + 2, stretches.size)..] {
+      for tenth in 0..=10 {
+        point = other.point_at(other.length() * F64(tenth) / 10.0)
+        narrowest = min(narrowest, stretch.distance_from(point) - F64(paper_width))
+      }
+    }
+  }
+
+  expect 10.0 < narrowest < 11.0
+}
+
+test "a position is measured against the nearest point of a stretch" {
+  // This corner goes from (100, 0) to (200, -100), round (100, -100).
+  corner = Track(1).stretches[1]
+  crease = Vector { x: 200.0, y: 0.0 }
+  expect corner.distance_along(crease).is_near(78.54, 0.01)
+  expect corner.distance_from(crease).is_near(41.42, 0.01)
+  expect corner.distance_from(Vector { x: 70.0, y: 40.0 }).is_near(50.0, 0.01)
+  expect corner.distance_from(Vector { x: 200.0, y: -160.0 }).is_near(60.0, 0.01)
+}
