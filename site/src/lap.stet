@@ -1,0 +1,141 @@
+// One drive from the start of a track to its finish.
+import ./car { Car }
+import ./grid { Point }
+import ./progress { Progress, goes_through }
+import ./stretch { Stretch, paper_width }
+import ./track { Track }
+import ./turns { Turn }
+import ./vector { Vector }
+
+// The car is off the paper once its middle is this far from the line, and lost at the second.
+const paper_reach = F64(paper_width) / 2.0 + 4.0
+const lost_distance = 92.0
+
+// A lost car is put back at its last checkpoint, and waits there this many seconds.
+const restart_seconds = 0.9
+
+// A corner is linked if the car drifts at least this share of it, and stays on the paper.
+const least_drift = 0.4
+
+const mat_speed = 105.0
+const base_speed = 170.0
+const chain_speed = 175.0
+
+// The car aims for the center line, this far ahead.
+const look_ahead = 62.0
+
+pub type Lap {
+  pub readonly track: Track,
+  pub readonly progress: Progress,
+  pub readonly car: Car,
+  pub readonly seconds: F64 = 0.0,
+  // This counts the corners in a row that have been linked, up to now.
+  pub readonly chain: Int = 0,
+  pub readonly links: Int = 0,
+  pub readonly restart_wait: F64 = 0.0,
+  corner: CornerSoFar = CornerSoFar {},
+}
+  claim @progress.passed <= @track.stretches.size
+
+data CornerSoFar { drifted: F64 = 0.0, has_left_paper: Bool = false }
+
+pub fn Lap.new(take track: Track) -> Lap {
+  claim result.progress.passed == 0 and identical(result.track, track)
+
+  Lap { car: Car.parked_at(track.stretches[0].start), progress: Progress(), track }
+}
+
+pub fn Lap.is_finished(self) -> Bool { @progress.passed == @track.stretches.size }
+
+// The stretch that's being driven, or the last one once the lap is over.
+pub fn Lap.stretch(self) -> Stretch {
+  @track.stretches[min(@progress.passed, @track.stretches.size - 1)]
+}
+
+// Paper that belongs to another stretch doesn't count, so it's no faster to drive on than the mat.
+pub fn Lap.is_on_paper(self) -> Bool { @stretch().distance_from(@car.position) <= paper_reach }
+
+// A car that has turned round is lost too, or it could circle beside its stretch for ever.
+pub fn Lap.is_lost(self) -> Bool {
+  stretch = @stretch()
+  forward = stretch.angle_at(stretch.distance_along(@car.position))
+  stretch.distance_from(@car.position) > lost_distance or (@car.course - forward).cos() < -0.5
+}
+
+// Each link adds to the speed, and adds less than the one before.
+pub fn top_speed(chain: Int) -> F64 { base_speed + chain_speed * F64(chain) / F64(chain + 14) }
+
+// The point on the center line that's `distance` ahead of the car.
+pub fn Lap.point_ahead(self, distance: F64) -> Vector {
+  stretch = @stretch()
+  along = stretch.distance_along(@car.position) + distance
+  if along > stretch.length() and @track.stretches.get(@progress.passed + 1) is some(next) {
+    return next.point_at(along - stretch.length())
+  }
+
+  stretch.point_at(along)
+}
+
+// Plays a moment of the lap, which should be short enough for the car's move to count as straight.
+pub fn Lap.step(edit self, steering: Turn?, seconds: F64) {
+  spec before = old @progress.passed
+  spec is_driven = not old @is_finished() and not (old @restart_wait > 0.0) and not old @is_lost()
+  spec from = Point.nearest(old @car.position)
+
+  // The count goes up by one if the car is driven through its next checkpoint. Nothing else changes
+  // it, and in particular being put back doesn't.
+  claim identical(@track, old @track)
+  claim if is_driven
+      and goes_through(@track.stretches[before].end, from, Point.nearest(@car.position)) {
+    @progress.passed == before + 1
+  } else {
+    @progress.passed == before
+  }
+
+  // A lost car goes back to the start of its own stretch, whichever stretch it's nearest to.
+  claim if not old @is_finished() and not (old @restart_wait > 0.0) and old @is_lost() {
+    identical(@car, Car.parked_at(@track.stretches[before].start))
+  }
+
+  if @is_finished() { return }
+  @seconds += seconds
+  if @restart_wait > 0.0 {
+    @restart_wait -= seconds
+  } else if @is_lost() {
+    @car = Car.parked_at(@stretch().start)
+    @restart_wait = restart_seconds
+  } else {
+    @drive(steering, seconds)
+  }
+}
+
+fn Lap.drive(edit self, steering: Turn?, seconds: F64) {
+  turn = @stretch().turn
+  if not @is_on_paper() {
+    @corner.has_left_paper = true
+    @chain = 0
+  }
+
+  from = Point.nearest(@car.position)
+  speed = if @is_on_paper() { top_speed(@chain) } else { mat_speed }
+  @car.drive(steering, @point_ahead(look_ahead), speed, seconds)
+  if @car.drift() == turn {
+    @corner.drifted += @car.speed * seconds / @stretch().length()
+  }
+
+  passed = @progress.passed
+  @progress.advance(@track.stretches, from, Point.nearest(@car.position))
+  if @progress.passed > passed {
+    if turn is not none { @score_corner() }
+    @corner = CornerSoFar {}
+  }
+}
+
+fn Lap.score_corner(edit self) {
+  if @corner.has_left_paper or @corner.drifted < least_drift {
+    @chain = 0
+  } else {
+    @chain += 1
+    @links += 1
+  }
+}

@@ -1,0 +1,116 @@
+import random
+
+const tick = 1.0 / 120.0
+
+// Drives as a person does, who holds the key for each corner, and changes keys up to `error`
+// seconds early or late. A person who is late on average has a `lag`.
+fn driven_by_hand(folds: Int, error: F64, lag: F64 = 0.0) -> Lap {
+  var lap = Lap(Track(folds)), rng = random.new(1)
+  stretches = lap.track.stretches
+  delays = List.filled_by(stretches.size + 1, _ => lag + error * (2.0 * rng.float() - 1.0))
+  while not lap.is_finished() and lap.seconds < 3600.0 {
+    index = lap.progress.passed
+    along = lap.stretch().distance_along(lap.car.position)
+    is_late = index > 0 and 0.0 < along < delays[index] * lap.car.speed
+    is_early = lap.stretch().length() - along < -delays[index + 1] * lap.car.speed
+    steered = if is_late { index - 1 } else if is_early { index + 1 } else { index }
+    lap.step(stretches.get(steered)?.turn, tick)
+  }
+
+  lap
+}
+
+fn hold(edit lap: Lap, steering: Turn?, seconds: F64) {
+  for _ in 0..(seconds / tick).to_int_clamped() { lap.step(steering, tick) }
+}
+
+fn drive_to(edit lap: Lap, passed: Int) {
+  while lap.progress.passed < passed { lap.step(lap.stretch().turn, tick) }
+}
+
+test "holding each corner's key links every corner, with a little slack in the timing" {
+  lap = driven_by_hand(7, 0.06)
+  expect lap.is_finished() and lap.links == 127 and lap.chain == 127
+}
+
+test "a sloppy driver still finishes, but links fewer corners and takes longer" {
+  (tidy, sloppy) = (driven_by_hand(7, 0.0), driven_by_hand(7, 0.15, lag: 0.15))
+  expect sloppy.is_finished() and sloppy.links < 110
+  expect sloppy.seconds > 1.5 * tidy.seconds
+}
+
+test "the car doesn't get round by itself, or with one key held" {
+  for (steering, reached) in [(none, 1), (some(Turn.right), 1), (some(Turn.left), 3)] {
+    var lap = Lap(Track(4))
+    drive_to(edit lap, 1)
+    hold(edit lap, steering, 30.0)
+    expect lap.progress.passed == reached
+  }
+}
+
+test "a chain of drifts is faster, and leaving the paper ends it" {
+  var lap = Lap(Track(6))
+  drive_to(edit lap, 4)
+  early_speed = lap.car.speed
+  drive_to(edit lap, 41)
+  expect lap.chain == 40 and lap.car.speed > early_speed + 80.0
+
+  while lap.is_on_paper() { lap.step(none, tick) }
+  hold(edit lap, none, 0.25)
+  expect lap.chain == 0 and lap.links == 40 and lap.car.speed < base_speed
+}
+
+// The fourth track's eighth stretch nearly touches its twelfth.
+test "a car that runs wide onto a later stretch stays with its own, and is put back on it" {
+  var lap = Lap(Track(4))
+  (own, later) = (lap.track.stretches[7], lap.track.stretches[11])
+  drive_to(edit lap, 7)
+
+  var has_been_on_later = false
+  while not lap.is_lost() {
+    lap.step(none, tick)
+    expect lap.progress.passed == 7
+    if later.distance_from(lap.car.position) < F64(paper_width) / 2.0 {
+      has_been_on_later = true
+      expect not lap.is_on_paper()
+    }
+  }
+
+  lap.step(none, tick)
+  expect has_been_on_later and lap.progress.passed == 7
+  expect lap.car.position == own.start.center.vector() and lap.car.speed == 0.0
+}
+
+// Steers as it's told, and then tries to finish by holding each corner's key.
+fn recovers_from(moves: [(Turn?, u8)]) -> Bool {
+  var lap = Lap(Track(4))
+  for (steering, ticks) in moves {
+    for _ in 0..ticks {
+      lap.step(steering, tick)
+      if lap.stretch().distance_from(lap.car.position) > lost_distance + 3.0 { return false }
+    }
+  }
+
+  deadline = lap.seconds + 60.0
+  while not lap.is_finished() and lap.seconds < deadline { lap.step(lap.stretch().turn, tick) }
+  lap.is_finished()
+}
+
+test "after any steering, the car is near its own stretch and can still finish" (
+  moves: List<(Turn?, u8)>,
+) {
+  expect recovers_from(moves)
+}
+
+test "a car that has turned round doesn't circle for ever" {
+  expect recovers_from([
+    (:left, 77), (none, 1), (:left, 15), (none, 59), (:left, 97), (:right, 39), (none, 23),
+  ])
+}
+
+test "the clock stops at the finish" {
+  var lap = driven_by_hand(1, 0.0)
+  seconds = lap.seconds
+  hold(edit lap, :left, 1.0)
+  expect lap.seconds == seconds and 1.5 < seconds < 2.5
+}
