@@ -45,6 +45,14 @@ pub fn Track.tip(self) -> Point {
   finish.center.moved(finish.heading, end_margin)
 }
 
+// The stretches with the margins at both ends, which is all of the paper.
+pub fn Track.paper(self) -> List<Stretch> {
+  var paper = copy @stretches
+  paper[0].start.center = Point { x: 0, y: 0 }
+  paper[paper.size - 1].end.center = @tip()
+  paper
+}
+
 fn lay_out(turns: [Turn]) -> List<Stretch> {
   claim result.size == turns.size + 2
   claim every i, turn in turns { result[i + 1].turn == turn }

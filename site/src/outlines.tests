@@ -1,0 +1,21 @@
+import ./track { Track }
+
+test "the second track is drawn as a straight, two left arcs, a right arc and a straight" {
+  [only] = sheets(Track(2).stretches) else panic("it should fit on one sheet")
+  expect only.center_line
+    == "M30 0L100 0A100 100 0 0 0 200 -100A100 100 0 0 0 100 -200A100 100 0 0 1 0 -300L0 -370"
+
+  // A curb runs round the outside of its corner.
+  expect only.left_curbs
+    == "M100 33.5A133.5 133.5 0 0 0 233.5 -100M233.5 -100A133.5 133.5 0 0 0 100 -233.5"
+  expect only.right_curbs == "M100 -166.5A133.5 133.5 0 0 1 -33.5 -300"
+}
+
+test "each sheet begins where the one before it ends" {
+  all = sheets(Track(6).stretches)
+  expect all.size == 5
+  for i in 1..all.size {
+    (start, _) = all[i].center_line[1..].replace("L", "A").cut('A')
+    expect all[i - 1].center_line.ends_with(" {start}")
+  }
+}

@@ -1,0 +1,27 @@
+path { fill: none; }
+
+.mat-lines { stroke: rgb(190 255 235 / 0.07); vector-effect: non-scaling-stroke; }
+
+.shadow { stroke: rgb(0 12 12 / 0.4); transform: translate(4px, 7px); }
+.strip { stroke: var(--paper); }
+.shade { stroke: var(--paper-shade); }
+.crease { stroke: #b9a883; stroke-width: 0.8; }
+.checkpoints { stroke: #b9a883; stroke-width: 1.5; stroke-dasharray: 2 5; }
+.curb { stroke-width: 5; }
+.curb.left { stroke: var(--left); }
+.curb.right { stroke: var(--right); }
+
+.start-line { stroke: var(--ink); stroke-width: 3; }
+.finish-line path { stroke: var(--ink); stroke-width: 9; stroke-dasharray: 9; }
+
+.gate path { stroke: var(--gold); stroke-width: 2.5; }
+.gate circle { fill: var(--gold); stroke: var(--ink); stroke-width: 1.5; }
+
+.car-shadow { fill: rgb(0 0 0 / 0.16); }
+.tire { fill: var(--ink); }
+.car .body { fill: var(--gold); stroke: var(--ink); stroke-width: 1.2; }
+.car .stripe { stroke: var(--ink); stroke-width: 1.3; }
+.car .glass { fill: #1d3b4a; }
+.car.waiting { animation: blink 0.45s infinite; }
+
+@keyframes blink { 50% { opacity: 0.35; } }

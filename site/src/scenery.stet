@@ -1,0 +1,82 @@
+// The things on the table: the mat, the paper and the car.
+import ./car { Car }
+import ./outlines { Sheet, placed }
+import ./progress { post_distance }
+import ./stretch { Checkpoint, Stretch, paper_width }
+
+const fine_lines = outlines.mat_lines(100)
+const bold_lines = outlines.mat_lines(400)
+const half_width = paper_width / 2
+
+pub view Mat() {
+  <path class="mat-lines" d={fine_lines}/>
+  <path class="mat-lines" d={bold_lines}/>
+}
+
+pub view Paper(stretches: List<Stretch>) {
+  live sheets = outlines.sheets(stretches)
+
+  <g class="paper" stroke-width={paper_width}>
+    for i, sheet in @sheets key i { <path class="shadow" d={sheet.center_line}/> }
+    for i, sheet in @sheets key i { <PaperSheet sheet={sheet}/> }
+  </g>
+}
+
+view PaperSheet(sheet: Sheet) {
+  <path class="strip" d={sheet.center_line}/>
+  <path class="shade" d={sheet.shaded_faces}/>
+  <path class="crease" d={sheet.creases}/>
+  <path class="checkpoints" d={sheet.checkpoints}/>
+  <path class="curb left" d={sheet.left_curbs}/>
+  <path class="curb right" d={sheet.right_curbs}/>
+}
+
+fn placed_at(checkpoint: Checkpoint) -> Text {
+  placed(checkpoint.center.vector(), checkpoint.heading.vector().angle())
+}
+
+pub view StartLine(line: Checkpoint) {
+  // The line is painted just ahead of the parked car's nose.
+  <path class="start-line" transform={placed_at(line)} d="M21 {-half_width}v{paper_width}"/>
+}
+
+pub view FinishLine(line: Checkpoint) {
+  <g class="finish-line" transform={placed_at(line)}>
+    <path d="M7.5 {-half_width}v{paper_width}M25.5 {-half_width}v{paper_width}"/>
+    <path d="M16.5 {half_width}v{-paper_width}"/>
+  </g>
+}
+
+// The checkpoint that has to be crossed next, as a thread between two pins.
+pub view Gate(checkpoint: Checkpoint) {
+  <g class="gate" transform={placed_at(checkpoint)}>
+    <path d="M0 {-post_distance}V{post_distance}"/>
+    <circle cy={-post_distance} r="5.5"/>
+    <circle cy={post_distance} r="5.5"/>
+  </g>
+}
+
+pub view Racer(car: Car, is_waiting: Bool = false) {
+  // The front wheels point out of the slide, as a drifter's do.
+  wheel_angle = (-32.0 * car.slide).to_fixed(0)
+
+  <g class="car" class.waiting={is_waiting} transform={placed(car.position, car.nose())}>
+    <rect class="car-shadow" x="-16" y="-10.5" width="33" height="21" rx="7"/>
+    for y in [-8, 8] {
+      <rect class="tire" x="-13" y={y - 2} width="8" height="4" rx="1.5"/>
+      <rect
+        class="tire"
+        x="-4"
+        y="-2"
+        width="8"
+        height="4"
+        rx="1.5"
+        transform="translate(9 {y}) rotate({wheel_angle})"
+      />
+    }
+    <path class="body" d="M-15 -6Q-15 -8 -12 -8H8Q16 -7 16 -2V2Q16 7 8 8H-12Q-15 8 -15 6Z"/>
+    <path class="stripe" d="M-15 -1.8H16M-15 1.8H16"/>
+    <path class="glass" d="M2 -5.5L7 -6.2Q9 0 7 6.2L2 5.5ZM-7 -5L-10 -5.6V5.6L-7 5Z"/>
+    <rect class="tire" x="-17" y="-8.5" width="3" height="17" rx="1"/>
+  </g>
+}
