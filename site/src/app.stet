@@ -1,6 +1,6 @@
 import ./controls
 import ./lap { Lap }
-import ./scenery { FinishLine, Gate, Mat, Paper, Racer, StartLine }
+import ./scenery { FinishLine, Gate, Marks, Mat, Paper, Racer, StartLine }
 import ./track { Track }
 
 var lap = Lap(Track(4))
@@ -29,6 +29,7 @@ view Page() {
       <Paper stretches={@lap.track.paper()}/>
       <StartLine line={stretches[0].start}/>
       <FinishLine line={stretches[stretches.size - 1].end}/>
+      <Marks skids={@lap.trail.skids}/>
       <Gate checkpoint={@lap.stretch().end}/>
       <Racer car={@lap.car} is_waiting={@lap.restart_wait > 0.0}/>
     </svg>

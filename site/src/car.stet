@@ -15,8 +15,19 @@ const flick_seconds = 0.075
 const speed_up_seconds = 0.55
 const slow_down_seconds = 0.22
 
+// The tires go on marking for this long after a drift, which carries a mark through a flick.
+const smoke_seconds = 0.22
+
+const rear_axle = 9.0
+
 // `course` is the direction of travel, and `slide` goes from -1, fully left, to 1, fully right.
-pub data Car { position: Vector, course: F64, slide: F64 = 0.0, speed: F64 = 0.0 }
+pub data Car {
+  position: Vector,
+  course: F64,
+  slide: F64 = 0.0,
+  speed: F64 = 0.0,
+  smoke_left: F64 = 0.0,
+}
 
 pub fn Car.parked_at(checkpoint: Checkpoint) -> Car {
   Car { position: checkpoint.center.vector(), course: checkpoint.heading.vector().angle() }
@@ -31,10 +42,19 @@ pub fn Car.drift(self) -> Turn? {
   if @slide < 0.0 { :left } else { :right }
 }
 
+// The side that the tires are leaving marks on, if they are.
+pub fn Car.skid(self) -> Turn? {
+  if @smoke_left <= 0.0 { return none }
+  if @slide < 0.0 { :left } else { :right }
+}
+
+pub fn Car.rear(self) -> Vector { @position - Vector.toward(@nose()) * rear_axle }
+
 // Two keys are too blunt to hold a line with, so a slide tightens or opens toward `aim`. It never
 // changes side by itself, and a car that isn't steered goes straight on.
 pub fn Car.drive(edit self, steering: Turn?, aim: Vector, top_speed: F64, seconds: F64) {
   @slide = eased(@slide, steering.map(turn => sign(turn)) else 0.0, seconds / flick_seconds)
+  @smoke_left = if @drift() is none { max(@smoke_left - seconds, 0.0) } else { smoke_seconds }
   pace = if @speed < top_speed { speed_up_seconds } else { slow_down_seconds }
   @speed = eased(@speed, top_speed, seconds / pace)
 
@@ -44,7 +64,7 @@ pub fn Car.drive(edit self, steering: Turn?, aim: Vector, top_speed: F64, second
 }
 
 // The curvature of the circle that would take the car through `aim`. It's positive to the right.
-pub fn Car.bend_to(self, aim: Vector) -> F64 {
+fn Car.bend_to(self, aim: Vector) -> F64 {
   offset = aim - @position
   2.0 * (offset.angle() - @course).sin() / max(offset.length(), 1.0)
 }

@@ -2,6 +2,7 @@
 import ./car { Car }
 import ./grid { Point }
 import ./progress { Progress, goes_through }
+import ./skids { Print, Trail }
 import ./stretch { Stretch, paper_width }
 import ./track { Track }
 import ./turns { Turn }
@@ -28,6 +29,7 @@ pub type Lap {
   pub readonly track: Track,
   pub readonly progress: Progress,
   pub readonly car: Car,
+  pub readonly trail: Trail = Trail(),
   pub readonly seconds: F64 = 0.0,
   // This counts the corners in a row that have been linked, up to now.
   pub readonly chain: Int = 0,
@@ -104,6 +106,7 @@ pub fn Lap.step(edit self, steering: Turn?, seconds: F64) {
   } else if @is_lost() {
     @car = Car.parked_at(@stretch().start)
     @restart_wait = restart_seconds
+    @trail.lift()
   } else {
     @drive(steering, seconds)
   }
@@ -123,11 +126,22 @@ fn Lap.drive(edit self, steering: Turn?, seconds: F64) {
     @corner.drifted += @car.speed * seconds / @stretch().length()
   }
 
+  @leave_marks()
+
   passed = @progress.passed
   @progress.advance(@track.stretches, from, Point.nearest(@car.position))
   if @progress.passed > passed {
     if turn is not none { @score_corner() }
     @corner = CornerSoFar {}
+  }
+}
+
+// The mat takes no marks, so every mark is on paper that can carry it along.
+fn Lap.leave_marks(edit self) {
+  if @car.skid() is some(side) and @is_on_paper() {
+    @trail.mark(side, @progress.passed, Print { position: @car.rear(), angle: @car.nose() })
+  } else {
+    @trail.lift()
   }
 }
 

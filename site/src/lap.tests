@@ -114,3 +114,19 @@ test "the clock stops at the finish" {
   hold(edit lap, :left, 1.0)
   expect lap.seconds == seconds and 1.5 < seconds < 2.5
 }
+
+test "a clean lap leaves one unbroken mark, with a skid for each run of turns to one side" {
+  // The third track's turns are LLRLLRR.
+  skids = driven_by_hand(3, 0.0).trail.skids
+  expect skids.map(skid => (skid.side, skid.stretch))
+    == [(:left, 1), (:right, 3), (:left, 4), (:right, 6)]
+  for i in 1..skids.size { expect skids[i].prints.first() == skids[i - 1].prints.last() }
+}
+
+test "no mark is drawn across the jump when a car is put back" {
+  for skid in driven_by_hand(6, 0.2, lag: 0.2).trail.skids {
+    for i in 1..skid.prints.size {
+      expect (skid.prints[i].position - skid.prints[i - 1].position).length() < 14.0
+    }
+  }
+}

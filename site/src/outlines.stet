@@ -1,9 +1,11 @@
 // SVG path data for the track.
 import math { pi }
+import ./skids { Skid }
 import ./stretch { Stretch, corner_radius, paper_width, sign }
 import ./vector { Vector }
 
 const half_width = F64(paper_width) / 2.0
+const half_axle = 8.0
 
 // The track is drawn in sheets of this many stretches, so the browser can skip those out of sight.
 pub const sheet_size = 16
@@ -68,6 +70,19 @@ fn line_across(stretch: Stretch, distance: F64) -> Text {
 
 fn beside(stretch: Stretch, distance: F64, aside: F64) -> Vector {
   stretch.point_at(distance) + Vector.toward(stretch.angle_at(distance) + pi / 2.0) * aside
+}
+
+// The two lines that a skid's rear tires left.
+pub fn tire_lines(skid: Skid) -> Text {
+  var path = ""
+  for aside in [-half_axle, half_axle] {
+    for i, print in skid.prints {
+      tire = print.position + Vector.toward(print.angle + pi / 2.0) * aside
+      path.add("{if i == 0 { "M" } else { "L" }}{pair(tire)}")
+    }
+  }
+
+  path
 }
 
 // Adding zero turns a rounded -0 into 0.

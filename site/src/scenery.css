@@ -11,6 +11,8 @@ path { fill: none; }
 .curb.left { stroke: var(--left); }
 .curb.right { stroke: var(--right); }
 
+.marks { stroke: var(--ink); stroke-opacity: 0.72; stroke-width: 3.4; stroke-linejoin: round; }
+
 .start-line { stroke: var(--ink); stroke-width: 3; }
 .finish-line path { stroke: var(--ink); stroke-width: 9; stroke-dasharray: 9; }
 

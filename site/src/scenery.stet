@@ -2,6 +2,7 @@
 import ./car { Car }
 import ./outlines { Sheet, placed }
 import ./progress { post_distance }
+import ./skids { Skid }
 import ./stretch { Checkpoint, Stretch, paper_width }
 
 const fine_lines = outlines.mat_lines(100)
@@ -29,6 +30,16 @@ view PaperSheet(sheet: Sheet) {
   <path class="checkpoints" d={sheet.checkpoints}/>
   <path class="curb left" d={sheet.left_curbs}/>
   <path class="curb right" d={sheet.right_curbs}/>
+}
+
+pub view Marks(skids: List<Skid>) {
+  <g class="marks">
+    for i, skid in skids key i { <Mark skid={skid}/> }
+  </g>
+}
+
+view Mark(skid: Skid) {
+  <path class={skid.side.name} d={outlines.tire_lines(skid)}/>
 }
 
 fn placed_at(checkpoint: Checkpoint) -> Text {

@@ -1,0 +1,59 @@
+// Tire marks, and the copy of them that unfolds with the track.
+import math { pi }
+import ./turns { Turn }
+import ./vector { Vector }
+
+// The tires print this often along a mark.
+const print_spacing = 9.0
+
+// Where the middle of the rear axle was, and which way the car pointed.
+pub data Print { position: Vector, angle: F64 }
+
+// One unbroken drift to one side. `stretch` is the index of the stretch on which it began.
+pub data Skid { side: Turn, stretch: Int, prints: List<Print> }
+
+// The marks of one lap, in the order that they were made.
+pub type Trail { pub readonly skids: List<Skid> = [], is_marking: Bool = false }
+
+pub fn Trail.new() -> Trail { Trail {} }
+
+pub fn Trail.mark(edit self, side: Turn, stretch: Int, print: Print) {
+  if not @is_marking {
+    @skids.push(Skid { side, stretch, prints: [print] })
+    @is_marking = true
+    return
+  }
+
+  edit skid = @skids[@skids.size - 1]
+  if (print.position - skid.prints[skid.prints.size - 1].position).length() < print_spacing {
+    return
+  }
+
+  // A flick to the other side starts a new skid where the last one ends, and so leaves no gap.
+  skid.prints.push(print)
+  if skid.side != side { @skids.push(Skid { side, stretch, prints: [print] }) }
+}
+
+pub fn Trail.lift(edit self) { @is_marking = false }
+
+// The marks as they lie on the new half of a track that has opened at `hinge`, and now has
+// `stretch_count` stretches. They come in the order that the car will meet them.
+pub fn carried(skids: [Skid], hinge: Vector, stretch_count: Int) -> List<Skid> {
+  claim result.size == skids.size
+  claim every i, skid in skids {
+    result[skids.size - 1 - i].side != skid.side
+      and result[skids.size - 1 - i].prints.size == skid.prints.size
+  }
+
+  skids.reversed().map(skid => Skid {
+    side: skid.side.swapped(),
+    stretch: stretch_count - 1 - skid.stretch,
+    prints: skid.prints.reversed().map(print => swung_round(print, hinge)),
+  })
+}
+
+// The paper opens by a quarter turn clockwise.
+fn swung_round(print: Print, hinge: Vector) -> Print {
+  arm = print.position - hinge
+  Print { position: hinge + Vector { x: -arm.y, y: arm.x }, angle: print.angle + pi / 2.0 }
+}
