@@ -63,6 +63,13 @@ pub fn Car.drive(edit self, steering: Turn?, aim: Vector, top_speed: F64, second
   @position += Vector.toward(@course) * (@speed * seconds)
 }
 
+// The car this long after its driver has pulled the handbrake, and slid it sideways to a stop.
+pub fn Car.coasted(self, seconds: F64) -> Car {
+  speed = eased(@speed, 0.0, seconds / slow_down_seconds)
+  position = @position + Vector.toward(@course) * ((@speed - speed) * slow_down_seconds)
+  Car { ..self, position, speed, slide: eased(@slide, -2.0, seconds / slow_down_seconds) }
+}
+
 // The curvature of the circle that would take the car through `aim`. It's positive to the right.
 fn Car.bend_to(self, aim: Vector) -> F64 {
   offset = aim - @position

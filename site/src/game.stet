@@ -1,0 +1,125 @@
+// A whole run: lap after lap, on a track that unfolds after each one.
+import ./car { Car }
+import ./lap { Lap }
+import ./skids { Skid }
+import ./track { Track }
+import ./turns { Folds, Turn }
+
+// How large a dragon the run ends with. Lap n is driven on a strip that was folded n times.
+pub table Breed | title: Str  | laps: Folds | about_minutes: Int {
+  hatchling     | "Hatchling" | 6           | 2
+  dragon        | "Dragon"    | 8           | 6
+  elder         | "Elder"     | 10          | 22
+}
+
+// Each lap is got ready for, driven and finished. Then the track unfolds, or after the last lap,
+// the camera pulls back to reveal the dragon.
+pub table Phase | seconds: F64? {
+  ready         | 1.7
+  driving       | none
+  finished      | 1.2
+  unfolding     | 2.4
+  revealing     | 5.0
+  over          | none
+}
+
+// A lap is played in steps no longer than this, so it goes the same at any frame rate.
+const longest_step = 1.0 / 120.0
+
+pub data LapResult { key lap: Int, turns: Int, links: Int, seconds: F64 }
+
+pub type Game {
+  pub readonly breed: Breed,
+  pub readonly lap: Lap,
+  pub readonly phase: Phase = :ready,
+  pub readonly results: List<LapResult> = [],
+  // These are the last lap's marks, and their copy on the new half.
+  pub readonly old_marks: List<Skid> = [],
+  pub readonly guide: List<Skid> = [],
+  phase_seconds: F64 = 0.0,
+}
+  claim 1 <= @lap.track.folds <= @breed.laps
+  // Nothing that follows a lap can happen until all of its checkpoints have been passed.
+  claim @lap.is_finished() == (@phase is :finished | :revealing | :over)
+  claim if @phase is :revealing | :over { @lap.track.folds == @breed.laps }
+  claim if @phase == :finished { @lap.track.folds < @breed.laps }
+  claim @results.size == if @lap.is_finished() { @lap.track.folds } else { @lap.track.folds - 1 }
+
+pub fn Game.new(breed: Breed) -> Game { Game { breed, lap: Lap(Track(1)) } }
+
+pub fn Game.lap_number(self) -> Int { @lap.track.folds }
+pub fn Game.is_last_lap(self) -> Bool { @lap_number() == @breed.laps }
+
+// The time spent driving, which leaves out the waits between laps.
+pub fn Game.seconds(self) -> F64 {
+  var total = if @lap.is_finished() { 0.0 } else { @lap.seconds }
+  for finished in @results { total += finished.seconds }
+  total
+}
+
+// How much of the phase has gone, from 0 to 1. It's 1 for a phase that has no set length.
+pub fn Game.phase_share(self) -> F64 {
+  @phase.seconds.map(length => min(@phase_seconds / length, 1.0)) else 1.0
+}
+
+// The car as it's seen, which slides on for a moment after the finish.
+pub fn Game.car(self) -> Car {
+  if @lap.is_finished() { @lap.car.coasted(@phase_seconds) } else { @lap.car }
+}
+
+pub fn Game.advance(edit self, steering: Turn?, seconds: F64) {
+  steps = (seconds / longest_step).ceil().to_int_clamped(1, 1000)
+  for _ in 0..steps { @step(steering, seconds / F64(steps)) }
+}
+
+pub fn Game.step(edit self, steering: Turn?, seconds: F64) {
+  spec before = old @lap
+
+  // The track changes only after a finish, when it unfolds once and the car goes back to its start.
+  claim identical(@lap.track, before.track)
+    or (before.is_finished()
+      and @lap.progress.passed == 0
+      and @lap.track.turns
+        == before.track.turns
+          + [Turn.left]
+          + before.track.turns.reversed().map(turn => turn.swapped()))
+  claim @lap.progress.passed <= before.progress.passed + 1
+
+  @phase_seconds += seconds
+  is_time_up = @phase.seconds is some(length) and @phase_seconds >= length
+  var next = @phase
+  match @phase {
+    :ready if is_time_up => next = :driving
+    :driving => {
+      @lap.step(steering, seconds)
+      if @lap.is_finished() {
+        @results.push(result_of(@lap))
+        next = if @lap.track.folds == @breed.laps { :revealing } else { :finished }
+      }
+    }
+    :finished if is_time_up => {
+      hinge = @lap.track.tip().vector()
+      @old_marks = @lap.trail.skids
+      @lap = Lap(@lap.track.unfolded())
+      @guide = skids.carried(@old_marks, hinge, @lap.track.stretches.size)
+      next = :unfolding
+    }
+    :unfolding if is_time_up => next = :ready
+    :revealing if is_time_up => next = :over
+    else => return
+  }
+
+  if next != @phase { (@phase, @phase_seconds) = (next, 0.0) }
+}
+
+fn result_of(lap: Lap) -> LapResult {
+  LapResult {
+    lap: lap.track.folds,
+    turns: lap.track.turns.size,
+    links: lap.links,
+    seconds: lap.seconds,
+  }
+}
+
+// Plays by itself, holding the key for whichever corner it's in.
+pub fn Game.autoplay(edit self, seconds: F64) { @advance(@lap.stretch().turn, seconds) }

@@ -1,0 +1,66 @@
+const frame = 1.0 / 60.0
+
+pub fn played_until(breed: Breed, lap: Int, phase: Phase) -> Game {
+  var game = Game(breed)
+  while game.lap_number() != lap or game.phase != phase { game.autoplay(frame) }
+  game
+}
+
+test "a run goes through its phases, and the track doubles after each lap but the last" {
+  var game = Game(:hatchling), seen: List<Text> = []
+  while game.phase != :over {
+    now = "{game.phase.name} {game.lap.track.turns.size}"
+    if seen.last() != now { seen.push(now) }
+    game.autoplay(frame)
+  }
+
+  expect seen[..6] == ["ready 1", "driving 1", "finished 1", "unfolding 3", "ready 3", "driving 3"]
+  expect seen[seen.size - 4..] == ["unfolding 63", "ready 63", "driving 63", "revealing 63"]
+  expect game.results.map(lap => (lap.turns, lap.links))
+    == [(1, 1), (3, 3), (7, 7), (15, 15), (31, 31), (63, 63)]
+}
+
+test "the clock counts only the time spent driving" {
+  var game = Game(:hatchling), driven = 0.0
+  while game.lap_number() < 4 {
+    if game.phase == :driving { driven += longest_step }
+    game.step(game.lap.stretch().turn, longest_step)
+    expect game.seconds().is_near(driven, 1e-6)
+  }
+}
+
+test "the guide lies on the new half's paper, and leans the way that its corners turn" {
+  for lap in 2..=6 {
+    game = played_until(:hatchling, lap, :ready)
+    stretches = game.lap.track.stretches
+    new_half = stretches[stretches.size / 2..]
+    expect game.guide.size == game.old_marks.size > 0
+    for skid in game.guide {
+      expect stretches[skid.stretch].turn == skid.side
+      for print in skid.prints {
+        expect new_half.any(stretch => stretch.distance_from(print.position) < 36.0)
+      }
+    }
+  }
+}
+
+test "steering before the start does nothing" {
+  var game = Game(:dragon)
+  game.advance(:right, 1.5)
+  expect game.phase == :ready and game.lap.car == Game(:dragon).lap.car
+}
+
+test "a lap takes the same time on a slow screen as on a fast one" {
+  times = [20.0, 144.0].map(rate => {
+    var game = Game(:dragon)
+    while game.results.is_empty() { game.advance(:left, 1.0 / rate) }
+    game.seconds()
+  })
+
+  expect times[0].is_near(times[1], 0.02)
+}
+
+test "the largest dragon can be driven to its end" {
+  game = played_until(:elder, 10, :over)
+  expect game.results[9].turns == 1023 and game.lap.progress.passed == 1025
+}
