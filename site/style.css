@@ -18,4 +18,6 @@ body { background: var(--mat); }
 
 main { position: fixed; inset: 0; overflow: hidden; background: var(--mat); color: var(--paper); }
 
-.stage { display: block; width: 100%; height: 100%; }
+.stage { position: absolute; inset: 0; }
+
+@keyframes appear { from { opacity: 0; } }

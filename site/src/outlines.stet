@@ -72,6 +72,17 @@ fn beside(stretch: Stretch, distance: F64, aside: F64) -> Vector {
   stretch.point_at(distance) + Vector.toward(stretch.angle_at(distance) + pi / 2.0) * aside
 }
 
+// The middle corner while it opens, from 0, where the paper is folded flat, to 1, a right angle.
+pub fn hinge(corner: Stretch, opened: F64) -> Text {
+  (start, crease) = (corner.start.center.vector(), corner.crease().vector())
+  end = crease + Vector.toward((start - crease).angle() + opened * pi / 2.0) * F64(corner_radius)
+
+  // Handles of 4/3 take the curve all the way to the crease, and 0.552 makes a quarter circle.
+  handle = 4.0 / 3.0 + (0.552 - 4.0 / 3.0) * opened
+  (first, second) = (start + (crease - start) * handle, end + (crease - end) * handle)
+  "M{pair(start)}C{pair(first)} {pair(second)} {pair(end)}"
+}
+
 // The two lines that a skid's rear tires left.
 pub fn tire_lines(skid: Skid) -> Text {
   var path = ""

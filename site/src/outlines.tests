@@ -25,3 +25,9 @@ test "a skid is drawn as a line for each tire" {
   expect tire_lines(Skid { side: :left, stretch: 1, prints: prints[..] })
     == "M0 -3L10 -3M0 13L10 13"
 }
+
+test "the hinge opens from a flat fold to the rounded corner" {
+  corner = Track(1).stretches[1]
+  expect hinge(corner, 0.0) == "M100 0C233.3 0 233.3 0 100 0"
+  expect hinge(corner, 1.0) == "M100 0C155.2 0 200 -44.8 200 -100"
+}

@@ -11,7 +11,11 @@ path { fill: none; }
 .curb.left { stroke: var(--left); }
 .curb.right { stroke: var(--right); }
 
-.marks { stroke: var(--ink); stroke-opacity: 0.72; stroke-width: 3.4; stroke-linejoin: round; }
+.marks { stroke: var(--ink); stroke-opacity: 0.72; stroke-linejoin: round; }
+.marks.faded { stroke-opacity: 0.18; }
+.marks.guide { stroke-opacity: 0.6; }
+.guide .left { stroke: var(--left); }
+.guide .right { stroke: var(--right); }
 
 .start-line { stroke: var(--ink); stroke-width: 3; }
 .finish-line path { stroke: var(--ink); stroke-width: 9; stroke-dasharray: 9; }

@@ -32,8 +32,20 @@ view PaperSheet(sheet: Sheet) {
   <path class="curb right" d={sheet.right_curbs}/>
 }
 
-pub view Marks(skids: List<Skid>) {
-  <g class="marks">
+pub view Hinge(corner: Stretch, opened: F64) {
+  path = outlines.hinge(corner, opened)
+
+  <g stroke-width={paper_width}>
+    <path class="shadow" d={path}/>
+    <path class="strip" d={path}/>
+  </g>
+}
+
+// Marks are this lap's, the last lap's, or the copy of those on the new half.
+pub type Ink = fresh | faded | guide
+
+pub view Marks(skids: List<Skid>, ink: Ink) {
+  <g class="marks {ink.name}">
     for i, skid in skids key i { <Mark skid={skid}/> }
   </g>
 }

@@ -27,6 +27,9 @@ pub fn Stretch.length(self) -> F64 {
   F64(corner_radius) * pi / 2.0
 }
 
+// Where a corner's point would be if it weren't rounded.
+pub fn Stretch.crease(self) -> Point { @start.center.moved(@start.heading, corner_radius) }
+
 // The direction of the center line, this far along it.
 pub fn Stretch.angle_at(self, distance: F64) -> F64 {
   bend = if @turn is some(turn) { sign(turn) / F64(corner_radius) } else { 0.0 }

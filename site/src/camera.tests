@@ -1,0 +1,21 @@
+fn Shot.shows(self, point: Vector, margin: F64) -> Bool {
+  offset = point - @center
+  offset.x.abs() + margin <= @size.x / 2.0 and offset.y.abs() + margin <= @size.y / 2.0
+}
+
+test "the camera never jumps or loses the car, and ends on the whole dragon" {
+  var game = Game(:dragon), focus = followed(Vector {}, game, 0.0), last = shot(game, focus)
+  while game.phase != :over {
+    game.autoplay(1.0 / 60.0)
+    focus = followed(focus, game, 1.0 / 60.0)
+    now = shot(game, focus)
+    expect (now.center - last.center).length() < 0.04 * now.size.length()
+    expect (now.size - last.size).length() < 0.07 * now.size.length()
+    expect now.shows(game.car().position, if game.phase == :driving { 150.0 } else { 20.0 })
+    last = now
+  }
+
+  for skid in game.lap.trail.skids {
+    expect skid.prints.all(print => last.shows(print.position, 100.0))
+  }
+}
