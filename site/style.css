@@ -10,6 +10,10 @@
   --gold: #ffc53d;
   --left: #2f9be0;
   --right: #f0604d;
+  --left-bright: #6cc0f7;
+  --right-bright: #ff8a78;
+  --dim: #a9c6c0;
+  --glass: rgb(6 24 25 / 0.88);
   --font-heading: "Iowan Old Style", "Palatino Linotype", Palatino, Georgia, "Liberation Serif", serif;
   color-scheme: dark;
 }

@@ -12,3 +12,29 @@ pub fn hold(tab: BrowserTab, key: Str, time: Duration) {
 pub fn transform_of(tab: BrowserTab, selector: Str) -> Text {
   tab.attribute(css(selector), "transform") else panic("it has no transform")
 }
+
+// Holds the key that the first pace note calls for, until `is_done`. It looks twenty times a
+// second.
+pub fn drive_until(tab: BrowserTab, is_done: fn() -> Bool) {
+  var held: Text? = none
+  while not is_done() {
+    wanted = ["left", "right"]
+      .first_where(side => tab.count(css(".pace-notes .now.{side}")) == 1)
+      .map(side => "{side}")
+    if wanted != held {
+      if wanted is some(key) { tab.key_down(key) }
+      if held is some(key) { tab.key_up(key) }
+      held = wanted
+    }
+
+    wait(50ms)
+  }
+
+  if held is some(key) { tab.key_up(key) }
+}
+
+pub fn text_of(tab: BrowserTab, selector: Str) -> Text { tab.texts(css(selector)).join(" | ") }
+
+pub fn drive_to_banner(tab: BrowserTab, words: Str) {
+  drive_until(tab, () => text_of(tab, ".banner").contains(words))
+}

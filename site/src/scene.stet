@@ -5,6 +5,7 @@ import ./outlines
 import ./scenery { FinishLine, Gate, Hinge, Marks, Mat, Paper, Racer, StartLine }
 import ./skids { Skid }
 import ./stretch { Stretch }
+import ./wording { turn_count }
 
 pub view Scene(game: Game, shot: Shot) {
   live track = game.lap.track
@@ -14,7 +15,7 @@ pub view Scene(game: Game, shot: Shot) {
     class="scene"
     viewBox={shot.view_box()}
     role="img"
-    aria-label="A paper track with {@track.turns.size.with_noun("turn", "turns")}"
+    aria-label="A paper track with {turn_count(@track.turns.size)}"
   >
     <Mat/>
     <g stroke-width={shot.mark_width()}>

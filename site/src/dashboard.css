@@ -1,0 +1,66 @@
+.dashboard, .banner, .pace-notes { position: absolute; pointer-events: none; user-select: none; }
+
+.dashboard {
+  top: 12px;
+  left: 12px;
+  display: flex;
+  gap: 20px;
+  padding: 10px 16px;
+  border-radius: 14px;
+  background: var(--glass);
+  font-variant-numeric: tabular-nums;
+}
+
+.gauge { display: grid; align-content: space-between; }
+.gauge h1, .gauge strong { font: 700 1.5rem/1.15 var(--font-heading); white-space: nowrap; }
+.gauge small { font-size: 1rem; font-weight: 400; color: var(--dim); }
+.gauge p { font-size: 0.75rem; color: var(--dim); white-space: nowrap; }
+.gauge strong { min-width: 2.6em; }
+.lap { min-width: 9rem; gap: 3px; }
+.lap progress { width: 100%; height: 4px; margin: 0; background: rgb(255 255 255 / 0.16); }
+.chain strong { min-width: 2em; color: var(--dim); transform-origin: 30% 60%; }
+.chain.linked strong { color: var(--gold); animation: pop 0.25s; }
+
+.banner { inset: auto 12px 116px; display: grid; justify-items: center; text-align: center; }
+.banner > div { padding: 12px 24px; border-radius: 14px; background: var(--glass); animation: appear 0.25s; }
+.banner h2 { font-size: 1.5rem; }
+.banner p { color: var(--dim); }
+.banner:has(.formula) { bottom: 20px; }
+
+.formula { display: flex; gap: 20px; }
+.formula div { display: flex; flex-direction: column-reverse; }
+.formula dt { font-size: 0.75rem; color: var(--dim); }
+.formula dd { margin: 0; font: 700 1.5rem ui-monospace, monospace; letter-spacing: 0.12em; }
+.formula .left { color: var(--left-bright); }
+.formula .right { color: var(--right-bright); }
+
+/* The first note is in the middle of the window, and the rest slide toward it. */
+.pace-notes { bottom: 24px; left: calc(50% - 26px); width: 52px; height: 64px; margin: 0; padding: 0; list-style: none; }
+.pace-notes li { position: absolute; inset: 0; display: grid; place-items: center; margin: 0; transition: translate 0.15s; }
+.pace-notes span {
+  display: grid;
+  place-items: center;
+  width: 36px;
+  height: 36px;
+  border-radius: 50%;
+  background: var(--paper);
+  box-shadow: 0 0 0 3px var(--mat);
+  color: var(--ink);
+  font-size: 1.25rem;
+  transition: scale 0.15s;
+}
+.pace-notes .left span { background: var(--left-bright); }
+.pace-notes .right span { background: var(--right-bright); }
+.pace-notes .now span { scale: 1.55; }
+
+@keyframes pop { from { scale: 1.4; } }
+
+@media (max-width: 480px) {
+  .dashboard { gap: 12px; padding: 8px 12px; }
+  .gauge h1, .gauge strong { font-size: 1.15rem; }
+  .lap { min-width: 7.5rem; }
+  .banner > div { padding: 10px 14px; }
+  .banner h2 { font-size: 1.2rem; }
+  .formula { gap: 10px; }
+  .formula dd { font-size: 1.15rem; }
+}

@@ -1,0 +1,44 @@
+import test_tabs { BrowserTab, becomes_true, css, open_tab, role, wait }
+import ./driver { drive_to_banner, drive_until, text_of, transform_of }
+
+with test_tabs
+
+fn pace_notes(tab: BrowserTab) -> Text {
+  count = tab.count(css(".pace-notes li"))
+  List.filled_by(count, i => tab.name_of(css(".pace-notes li:nth-child({i + 1})"))).join(" ")
+}
+
+test "the clock waits for the start, and then keeps time" {
+  tab = open_tab("/")
+  wait(1500ms)
+  expect tab.is_visible("Get ready: 1 turn") and tab.texts(role(:timer)) == ["0:00.0"]
+  wait(2250ms)
+  expect tab.texts(role(:timer)) == ["0:02.0"]
+}
+
+test "the third lap's turns are spelled out as it unfolds, and then called in order" {
+  tab = open_tab("/")
+  drive_to_banner(tab, "Lap 2 in")
+  expect tab.is_visible("3 of 3 turns linked") and text_of(tab, ".chain strong") == "×3"
+
+  drive_to_banner(tab, "new turn")
+  expect text_of(tab, ".formula dd").replace(" ", "") == "LLR|L|LRR"
+
+  drive_to_banner(tab, "Get ready: 7 turns")
+  expect text_of(tab, "h1") == "Lap 3 of 8" and text_of(tab, ".chain strong") == "×0"
+  expect pace_notes(tab) == "straight left left right left left right"
+
+  drive_until(tab, () => text_of(tab, ".checkpoint-count") == "5 of 9 checkpoints")
+  expect pace_notes(tab) == "left right right finish" and text_of(tab, ".chain strong") == "×4"
+  expect tab.attribute(role(:progressbar), "value") == "5"
+  expect transform_of(tab, ".gate") == "translate(-200 -300) rotate(90.0)"
+}
+
+test "a car that misses the corner is put back, with its checkpoints as they were" {
+  tab = open_tab("/")
+  expect becomes_true(6s, () => tab.count(css(".car.waiting")) == 1)
+  expect tab.is_visible("Back to your last checkpoint") and tab.is_visible("1 of 3 checkpoints")
+  expect transform_of(tab, ".car") == "translate(100 0) rotate(0.0)"
+  drive_to_banner(tab, "Lap 1 in")
+  expect tab.is_visible("0 of 1 turn linked")
+}
