@@ -15,6 +15,8 @@
   --dim: #a9c6c0;
   --glass: rgb(6 24 25 / 0.88);
   --font-heading: "Iowan Old Style", "Palatino Linotype", Palatino, Georgia, "Liberation Serif", serif;
+  --panel-width: min(29rem, 50vw);
+  --panel-height: min(29rem, 66dvh);
   color-scheme: dark;
 }
 
@@ -23,5 +25,36 @@ body { background: var(--mat); }
 main { position: fixed; inset: 0; overflow: hidden; background: var(--mat); color: var(--paper); }
 
 .stage { position: absolute; inset: 0; }
+
+/* A panel goes down the left of a wide window, and along the bottom of a tall one. */
+.panel {
+  position: absolute;
+  inset: 0 auto 0 0;
+  display: grid;
+  align-content: safe center;
+  gap: clamp(10px, 2.6vh, 24px);
+  width: var(--panel-width);
+  padding: clamp(14px, 3vw, 40px);
+  overflow-y: auto;
+  background: var(--glass);
+  animation: appear 0.5s;
+}
+
+.panel .primary, .pause .primary { min-height: 46px; font-size: 1.05rem; font-weight: 700; }
+.stage.beside-panel { left: var(--panel-width); }
+
+@media (orientation: portrait) {
+  .panel { inset: auto 0 0; width: auto; height: var(--panel-height); gap: 12px; padding: 16px max(18px, 50vw - 14rem); }
+  .stage.beside-panel { left: 0; bottom: var(--panel-height); }
+}
+
+.corner-buttons { position: absolute; top: 12px; right: 12px; display: flex; flex-direction: column-reverse; gap: 8px; }
+.corner-buttons button { width: 44px; height: 44px; border: 0; border-radius: 14px; background: var(--glass); color: var(--paper); }
+
+.pause { width: 20rem; border-color: rgb(255 255 255 / 0.15); background: #0a2223; color: var(--paper); text-align: center; }
+.pause[open] { display: grid; gap: 12px; }
+.pause > * { margin: 0; }
+.pause h2 { font-size: 1.8rem; }
+.pause p { color: var(--dim); }
 
 @keyframes appear { from { opacity: 0; } }

@@ -1,10 +1,10 @@
 import test_tabs { becomes_true, css, open_tab, role, wait }
-import ./driver { hold, transform_of }
+import ./driver { drive_to_banner, hold, start_run, text_of, transform_of }
 
 with test_tabs
 
 test "holding left finishes the first lap, and the track then swings out a copy with the marks" {
-  tab = open_tab("/")
+  tab = start_run()
   wait(2300ms)
   expect tab.is_visible(role(:img, "A paper track with 1 turn"))
   hold(tab, "left", 1200ms)
@@ -21,4 +21,86 @@ test "holding left finishes the first lap, and the track then swings out a copy 
   expect tab.count(css(".guide .right")) == 1 and tab.count(css(".fresh path")) == 0
   expect transform_of(tab, ".car") == "translate(30 0) rotate(0.0)"
   expect transform_of(tab, ".finish-line") == "translate(0 -370) rotate(-90.0)"
+}
+
+test "the title screen plays by itself, and Enter starts a run from the first lap" {
+  tab = open_tab("/")
+  expect tab.is_visible(role(:img, "A paper track with 63 turns"))
+  wait(6s)
+  expect tab.is_visible(role(:img, "A paper track with 127 turns"))
+  tab.press("enter")
+  expect text_of(tab, "h1") == "Lap 1 of 8" and tab.count(css(".marks path")) == 0
+}
+
+test "each size of dragon has the laps that it says" {
+  for (breed, laps) in [("Hatchling", 6), ("Dragon", 8), ("Elder", 10)] {
+    tab = open_tab("/")
+    tab.click(breed)
+    expect tab.has_text(css(".choice", showing: breed), "{laps} laps")
+    tab.click("Start driving")
+    expect text_of(tab, "h1") == "Lap 1 of {laps}"
+    tab.close()
+  }
+}
+
+test "a pause stops the car and the clock, and they wait a moment before going on" {
+  tab = start_run()
+  wait(2s)
+  tab.press("escape")
+  before = (transform_of(tab, ".car"), tab.texts(role(:timer)))
+  wait(5s)
+  tab.click("Keep driving")
+  wait(700ms)
+  expect (transform_of(tab, ".car"), tab.texts(role(:timer))) == before
+  wait(400ms)
+  expect transform_of(tab, ".car") != before.0 and tab.texts(role(:timer)) != before.1
+}
+
+test "pausing again while the game is resuming keeps it paused" {
+  tab = start_run()
+  for _ in 0..3 { tab.press("p") }
+  wait(5s)
+  expect tab.is_visible("Keep driving") and tab.texts(role(:timer)) == ["0:00.0"]
+}
+
+test "a key that's let go during a pause isn't stuck down" {
+  tab = start_run()
+  tab.key_down("right")
+  tab.click("Pause")
+  tab.key_up("right")
+  tab.press("escape")
+  wait(3s)
+  expect transform_of(tab, ".car").ends_with(" 0) rotate(0.0)")
+  expect transform_of(tab, ".car") != "translate(30 0) rotate(0.0)"
+}
+
+test "switching to another tab pauses the run" {
+  tab = start_run()
+  tab.hide()
+  wait(5s)
+  tab.show()
+  expect tab.is_visible("Keep driving")
+}
+
+test "with two keys down the newer one steers, and the older one takes over again" {
+  tab = start_run()
+  tab.key_down("d")
+  tab.key_down("a")
+  tab.key_repeat("d")
+  wait(2s)
+  expect transform_of(tab, ".car").contains("rotate(-")
+  tab.key_up("a")
+  wait(300ms)
+  expect not transform_of(tab, ".car").contains("rotate(-")
+}
+
+test "giving up goes back to the title, and the next run starts afresh" {
+  tab = start_run("Hatchling")
+  drive_to_banner(tab, "Get ready: 3 turns")
+  tab.click("Pause")
+  tab.click("Give up this run")
+  expect tab.is_checked("Hatchling")
+  tab.click("Start driving")
+  expect text_of(tab, "h1") == "Lap 1 of 6" and tab.texts(role(:timer)) == ["0:00.0"]
+  expect tab.count(css(".marks path")) == 0
 }

@@ -15,6 +15,7 @@ pub fn hold(source: Str, turn: Turn) {
 }
 
 pub fn release(source: Str) { @holds.retain(other => other.source != source) }
+pub fn release_all() { @holds.clear() }
 
 // Keys go by their position, so these are under the left hand on any keyboard.
 table turn_for_key(code: Str) -> Turn? {
@@ -28,12 +29,4 @@ pub fn press_key(event: KeyEvent) {
   if event.ctrl or event.meta or event.alt { return }
   event.prevent_default()
   hold(event.code, turn)
-}
-
-// A key that's let go in another window is never reported.
-task release_on_blur {
-  loop {
-    await Window.wait_for(["blur"])
-    @holds.clear()
-  }
 }

@@ -1,5 +1,5 @@
-import test_tabs { BrowserTab, becomes_true, css, open_tab, role, wait }
-import ./driver { drive_to_banner, drive_until, text_of, transform_of }
+import test_tabs { BrowserTab, becomes_true, css, role, wait }
+import ./driver { drive_to_banner, drive_until, start_run, text_of, transform_of }
 
 with test_tabs
 
@@ -9,7 +9,7 @@ fn pace_notes(tab: BrowserTab) -> Text {
 }
 
 test "the clock waits for the start, and then keeps time" {
-  tab = open_tab("/")
+  tab = start_run()
   wait(1500ms)
   expect tab.is_visible("Get ready: 1 turn") and tab.texts(role(:timer)) == ["0:00.0"]
   wait(2250ms)
@@ -17,7 +17,7 @@ test "the clock waits for the start, and then keeps time" {
 }
 
 test "the third lap's turns are spelled out as it unfolds, and then called in order" {
-  tab = open_tab("/")
+  tab = start_run()
   drive_to_banner(tab, "Lap 2 in")
   expect tab.is_visible("3 of 3 turns linked") and text_of(tab, ".chain strong") == "×3"
 
@@ -35,7 +35,7 @@ test "the third lap's turns are spelled out as it unfolds, and then called in or
 }
 
 test "a car that misses the corner is put back, with its checkpoints as they were" {
-  tab = open_tab("/")
+  tab = start_run()
   expect becomes_true(6s, () => tab.count(css(".car.waiting")) == 1)
   expect tab.is_visible("Back to your last checkpoint") and tab.is_visible("1 of 3 checkpoints")
   expect transform_of(tab, ".car") == "translate(100 0) rotate(0.0)"

@@ -1,5 +1,13 @@
 // Helpers for page tests, which play the game as a person would.
-import test_tabs { BrowserTab, css, wait }
+import test_tabs { BrowserTab, css, open_tab, wait }
+
+// Opens the page and starts a run.
+pub fn start_run(breed: Str = "Dragon") -> BrowserTab {
+  tab = open_tab("/")
+  tab.click(breed)
+  tab.click("Start driving")
+  tab
+}
 
 // Holds one key for a while.
 pub fn hold(tab: BrowserTab, key: Str, time: Duration) {

@@ -123,3 +123,10 @@ fn result_of(lap: Lap) -> LapResult {
 
 // Plays by itself, holding the key for whichever corner it's in.
 pub fn Game.autoplay(edit self, seconds: F64) { @advance(@lap.stretch().turn, seconds) }
+
+// A run that has played itself to just before a finish, so that its track is about to unfold.
+pub fn Game.demo() -> Game {
+  var game = Game(:dragon)
+  while game.lap_number() < 6 or game.lap.progress.passed < 58 { game.autoplay(0.025) }
+  game
+}

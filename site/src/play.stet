@@ -1,23 +1,80 @@
 // The run that's being played, and the frames that move it on.
 import ./camera
 import ./controls
-import ./game { Game }
+import ./game { Breed, Game }
 import ./vector { Vector }
 
-pub var run = Game(:dragon)
+// On the title screen the game plays itself. After a pause it holds still for a moment, so that the
+// player can get a finger back on a key.
+pub type Mode = title | playing | paused | resuming
+
+pub var mode = Mode.title
+pub var run = Game.demo()
 var focus = Vector {}
 
-pub live shot = camera.shot(@run, @focus)
+pub live shot = if @mode == :title { camera.wide_shot(@run) } else { camera.shot(@run, @focus) }
+pub live can_pause = @mode is :playing | :resuming and @run.phase is not :revealing | :over
+
+pub fn start(breed: Breed) {
+  @run = Game(breed)
+  @focus = camera.followed(@focus, @run, 0.0)
+  @mode = :playing
+}
+
+pub fn pause() {
+  if not @can_pause { return }
+  @mode = :paused
+  controls.release_all()
+}
+
+pub fn resume() { @mode = :resuming }
+
+pub fn leave() {
+  @run = Game.demo()
+  @mode = :title
+}
+
+task finish_resuming {
+  run while @mode == :resuming
+
+  await sleep(800ms)
+  @mode = :playing
+}
+
+// A key that's let go in another window is never reported, so that's as good as a pause.
+task pause_on_blur {
+  loop {
+    await Window.wait_for(["blur"])
+    controls.release_all()
+    pause()
+  }
+}
 
 task play_frames {
+  run while @mode == :playing and @run.phase != :over
+
   var last_frame = await Window.next_frame()
   loop {
-    now = await Window.next_frame()
-
-    // After a stall, the game slows down rather than let the car fly off unseen.
-    seconds = min(now - last_frame, 100.0) / 1000.0
-    last_frame = now
+    seconds = await seconds_to_next_frame(edit last_frame)
     @run.advance(controls.steering, seconds)
     @focus = camera.followed(@focus, @run, seconds)
   }
+}
+
+task play_demo {
+  run while @mode == :title
+
+  if Window.matches_media("(prefers-reduced-motion: reduce)") { return }
+  var last_frame = await Window.next_frame()
+  loop {
+    seconds = await seconds_to_next_frame(edit last_frame)
+    @run.autoplay(seconds)
+    if @run.phase == :over { @run = Game.demo() }
+  }
+}
+
+// After a stall, the game slows down rather than let the car fly off unseen.
+fn seconds_to_next_frame(edit last_frame: F64) -> F64 {
+  now = await Window.next_frame()
+  min(now - replace(edit last_frame, now), 100.0) / 1000.0
 }
