@@ -17,6 +17,7 @@
   --font-heading: "Iowan Old Style", "Palatino Linotype", Palatino, Georgia, "Liberation Serif", serif;
   --panel-width: min(29rem, 50vw);
   --panel-height: min(29rem, 66dvh);
+  --font-size: 15px;
   color-scheme: dark;
 }
 
@@ -40,6 +41,8 @@ main { position: fixed; inset: 0; overflow: hidden; background: var(--mat); colo
   animation: appear 0.5s;
 }
 
+.panel > *, .panel h1 { margin: 0; }
+.panel form .primary { width: 100%; }
 .panel .primary, .pause .primary { min-height: 46px; font-size: 1.05rem; font-weight: 700; }
 .stage.beside-panel { left: var(--panel-width); }
 

@@ -4,6 +4,7 @@ import widgets/dialog
 import widgets/shortcuts
 import ./controls
 import ./dashboard { Dashboard }
+import ./pads { Pads }
 import ./play
 import ./scene { Scene }
 import ./title { Title }
@@ -30,6 +31,7 @@ view Page() {
     <div class="stage" class.beside-panel={play.mode == :title}>
       <Scene game={play.run} shot={play.shot}/>
     </div>
+    if play.can_pause { <Pads/> }
     if play.mode == :title { <Title/> } else { <Dashboard game={play.run}/> }
     <div class="corner-buttons">
       if play.can_pause {
@@ -50,7 +52,7 @@ view PauseMenu() {
     on.keydown={if event.key == "p" and not event.repeat { play.resume() }}
   >
     <h2>"Paused"</h2>
-    <p>"Steer with the arrow keys, or with A and D."</p>
+    <p>"Steer with the arrow keys, with A and D, or by holding either side of the screen."</p>
     <button class="primary" autofocus on.click={play.resume()}>"Keep driving"</button>
     <button on.click={play.leave()}>"Give up this run"</button>
   </dialog.Dialog>

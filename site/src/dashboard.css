@@ -55,6 +55,17 @@
 
 @keyframes pop { from { scale: 1.4; } }
 
+@media (max-width: 900px) {
+  .pace-notes { left: calc(50% - 182px); }
+}
+
+/* On a narrow screen, the notes and the formula move up to clear the pads. */
+@media (max-width: 640px) {
+  .pace-notes { bottom: 104px; left: calc(50% - 158px); width: 46px; }
+  .banner { bottom: 184px; }
+  .banner:has(.formula) { bottom: 108px; }
+}
+
 @media (max-width: 480px) {
   .dashboard { gap: 12px; padding: 8px 12px; }
   .gauge h1, .gauge strong { font-size: 1.15rem; }

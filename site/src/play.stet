@@ -19,6 +19,7 @@ pub fn start(breed: Breed) {
   @run = Game(breed)
   @focus = camera.followed(@focus, @run, 0.0)
   @mode = :playing
+  controls.release_all()
 }
 
 pub fn pause() {

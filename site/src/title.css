@@ -1,5 +1,5 @@
 h1 { font: 700 clamp(2.1rem, 4.2vw, 3.4rem)/1 var(--font-heading); letter-spacing: -0.02em; }
-h1 small { display: block; margin-bottom: 0.15em; font-size: 0.52em; font-style: italic; font-weight: 400; color: var(--gold); }
+h1 small { display: block; margin-bottom: 0.15em; font-size: 0.52em; font-style: italic; font-weight: 400; letter-spacing: 0; color: var(--gold); }
 
 .story { color: var(--dim); }
 
