@@ -1,9 +1,10 @@
 @import "stet/look";
 
-@palette { color: #ffc53d }
+@palette { color: #ffc53d; gray: neutral }
 
 :root {
   --mat: #0f2e2e;
+  --night: #081c1d;
   --paper: #fbf4e2;
   --paper-shade: #ebdfc3;
   --ink: #1c1f24;
@@ -25,19 +26,24 @@ body { background: var(--mat); }
 
 main { position: fixed; inset: 0; overflow: hidden; background: var(--mat); color: var(--paper); }
 
+main.night { background: var(--night); transition: background 4s; }
+
 .stage { position: absolute; inset: 0; }
+.stage.sliding { transition: inset 4s ease-in-out; }
 
 /* A panel goes down the left of a wide window, and along the bottom of a tall one. */
 .panel {
   position: absolute;
   inset: 0 auto 0 0;
   display: grid;
+  grid-template-columns: minmax(0, 1fr);
+  grid-auto-rows: max-content;
   align-content: safe center;
   gap: clamp(10px, 2.6vh, 24px);
   width: var(--panel-width);
   padding: clamp(14px, 3vw, 40px);
   overflow-y: auto;
-  background: var(--glass);
+  background: #051617;
   animation: appear 0.5s;
 }
 
@@ -53,6 +59,9 @@ main { position: fixed; inset: 0; overflow: hidden; background: var(--mat); colo
 
 .corner-buttons { position: absolute; top: 12px; right: 12px; display: flex; flex-direction: column-reverse; gap: 8px; }
 .corner-buttons button { width: 44px; height: 44px; border: 0; border-radius: 14px; background: var(--glass); color: var(--paper); }
+
+.panel button:not(.primary), .pause button:not(.primary) { background: rgb(190 255 235 / 0.1); }
+.panel button:not(.primary):hover, .pause button:not(.primary):hover { background: rgb(190 255 235 / 0.18); }
 
 .pause { width: 20rem; border-color: rgb(255 255 255 / 0.15); background: #0a2223; color: var(--paper); text-align: center; }
 .pause[open] { display: grid; gap: 12px; }

@@ -4,6 +4,7 @@ import widgets/dialog
 import widgets/shortcuts
 import ./controls
 import ./dashboard { Dashboard }
+import ./finale { Finale }
 import ./pads { Pads }
 import ./play
 import ./scene { Scene }
@@ -27,12 +28,18 @@ fn press_key(event: KeyEvent) {
 }
 
 view Page() {
-  <main class="dark" on.keydown={press_key(event)} on.keyup={controls.release(event.code)}>
-    <div class="stage" class.beside-panel={play.mode == :title}>
-      <Scene game={play.run} shot={play.shot}/>
-    </div>
-    if play.can_pause { <Pads/> }
-    if play.mode == :title { <Title/> } else { <Dashboard game={play.run}/> }
+  <main
+    class="dark"
+    class.night={play.run.is_ending()}
+    on.keydown={press_key(event)}
+    on.keyup={controls.release(event.code)}
+  >
+    if play.mode == :title {
+      <div class="stage beside-panel"><Scene game={play.run} shot={play.shot}/></div>
+      <Title/>
+    } else {
+      <Run/>
+    }
     <div class="corner-buttons">
       if play.can_pause {
         <button class="icon" aria-label="Pause" on.click={play.pause()}>
@@ -42,6 +49,21 @@ view Page() {
     </div>
     if play.mode == :paused { <PauseMenu/> }
   </main>
+}
+
+view Run() {
+  phase = play.run.phase
+
+  // As the camera pulls back, it also makes room for the results.
+  <div class="stage" class.beside-panel={play.run.is_ending()} class.sliding={phase == :revealing}>
+    <Scene game={play.run} shot={play.shot}/>
+  </div>
+  if phase == :over {
+    <Finale game={play.run} shot={play.shot}/>
+  } else if phase != :revealing {
+    if play.can_pause { <Pads/> }
+    <Dashboard game={play.run}/>
+  }
 }
 
 view PauseMenu() {

@@ -21,7 +21,7 @@ pub fn Shot.view_box(self) -> Text {
 }
 
 // How wide to draw a tire mark, so that it doesn't vanish from far away.
-pub fn Shot.mark_width(self) -> F64 { max(3.4, @size.length() / 520.0).round_to(1) }
+pub fn Shot.mark_width(self) -> F64 { max(3.4, @size.length() / 760.0).round_to(1) }
 
 // The shot that has all of these stretches in it.
 pub fn overview(stretches: [Stretch]) -> Shot {

@@ -1,4 +1,5 @@
 // A whole run: lap after lap, on a track that unfolds after each one.
+import fields
 import ./car { Car }
 import ./lap { Lap }
 import ./skids { Skid }
@@ -27,6 +28,7 @@ pub table Phase | seconds: F64? {
 const longest_step = 1.0 / 120.0
 
 pub data LapResult { key lap: Int, turns: Int, links: Int, seconds: F64 }
+pub LapResult is fields.Fields
 
 pub type Game {
   pub readonly breed: Breed,
@@ -49,6 +51,7 @@ pub fn Game.new(breed: Breed) -> Game { Game { breed, lap: Lap(Track(1)) } }
 
 pub fn Game.lap_number(self) -> Int { @lap.track.folds }
 pub fn Game.is_last_lap(self) -> Bool { @lap_number() == @breed.laps }
+pub fn Game.is_ending(self) -> Bool { @phase is :revealing | :over }
 
 // The time spent driving, which leaves out the waits between laps.
 pub fn Game.seconds(self) -> F64 {

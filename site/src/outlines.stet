@@ -25,10 +25,9 @@ pub fn sheets(stretches: [Stretch]) -> List<Sheet> {
 }
 
 fn sheet(stretches: [Stretch]) -> Sheet {
-  var paths = Sheet { center_line: "M{pair(stretches[0].point_at(0.0))}" }
+  var paths = Sheet { center_line: center_line(stretches) }
   for stretch in stretches {
     length = stretch.length()
-    paths.center_line.add(curve_to(stretch, length, 0.0))
     paths.shaded_faces.add(shaded_face(stretch))
     paths.checkpoints.add(line_across(stretch, length))
     turn = stretch.turn else continue
@@ -39,6 +38,11 @@ fn sheet(stretches: [Stretch]) -> Sheet {
   }
 
   paths
+}
+
+pub fn center_line(stretches: [Stretch]) -> Text {
+  curves = stretches.map(stretch => curve_to(stretch, stretch.length(), 0.0))
+  "M{pair(stretches[0].point_at(0.0))}{curves.join("")}"
 }
 
 // The paper that runs north and south is in shade, which makes each crease look like a fold.

@@ -13,7 +13,7 @@ pub var run = Game.demo()
 var focus = Vector {}
 
 pub live shot = if @mode == :title { camera.wide_shot(@run) } else { camera.shot(@run, @focus) }
-pub live can_pause = @mode is :playing | :resuming and @run.phase is not :revealing | :over
+pub live can_pause = @mode is :playing | :resuming and not @run.is_ending()
 
 pub fn start(breed: Breed) {
   @run = Game(breed)
@@ -70,7 +70,10 @@ task play_demo {
   loop {
     seconds = await seconds_to_next_frame(edit last_frame)
     @run.autoplay(seconds)
-    if @run.phase == :over { @run = Game.demo() }
+    if @run.phase == :over {
+      await sleep(5s)
+      @run = Game.demo()
+    }
   }
 }
 

@@ -1,0 +1,71 @@
+// The last screen, with the dragon to look at and how each lap went.
+import icons { Icon }
+import extra/data_table
+import extra/zoomable { Zoomable }
+import widgets/dialog
+import ./camera { Shot }
+import ./game { Game, LapResult }
+import ./play
+import ./portrait
+import ./scene { Scene }
+import ./wording { clock }
+
+pub view Finale(game: Game, shot: Shot) {
+  var is_looking_closer = false
+
+  turns = game.results.sum(lap => lap.turns)
+  links = game.results.sum(lap => lap.links)
+
+  <section class="panel finale">
+    <h1>"Your {game.breed.name}, drawn in skids"</h1>
+    <dl class="totals">
+      <div><dt>"time"</dt><dd>{clock(game.seconds())}</dd></div>
+      <div>
+        <dt>"turns linked"</dt>
+        <dd>"{links.with_commas()} " <small>"of {turns.with_commas()}"</small></dd>
+      </div>
+    </dl>
+    <div class="buttons">
+      <button class="primary" autofocus on.click={play.start(game.breed)}>"Drive again"</button>
+      <button on.click={@is_looking_closer = true}>
+        <Icon name={icons.zoom_in}/>"Look closer"
+      </button>
+      <button on.click={play.leave()}><Icon name={icons.house}/>"Menu"</button>
+    </div>
+    <LapTable results={game.results}/>
+  </section>
+  if @is_looking_closer {
+    <dialog.Dialog class="close-up" aria-label="Your dragon" on.close={@is_looking_closer = false}>
+      <Zoomable label="Your dragon" fills={true} wheel_zooms={true}>
+        <Scene game={game} shot={shot}/>
+      </Zoomable>
+      <div class="corner-buttons">
+        <button class="icon" aria-label="Close" on.click={@is_looking_closer = false}>
+          <Icon name={icons.x}/>
+        </button>
+      </div>
+    </dialog.Dialog>
+  }
+}
+
+view LapTable(results: List<LapResult>) {
+  live columns = [
+    data_table.column("lap", "Lap", sortable: false),
+    data_table.column("turns", "Turns", sortable: false),
+    data_table.column("links", "Linked", sortable: false),
+    data_table.column("seconds", "Time", sortable: false),
+  ]
+  live table = data_table.table(results, row => "{row.lap}", @columns)
+
+  <data_table.Table table={@table} label="Laps" class="laps" cards={false}>
+    view cell(row, field) {
+      match field {
+        "lap" => <span class="swatch" style.border-color={portrait.color(results.size - row.lap)}>
+          "{row.lap}"
+        </span>
+        "seconds" => "{clock(row.seconds)}"
+        else => "{@table.cell_text(row, field)}"
+      }
+    }
+  </data_table.Table>
+}

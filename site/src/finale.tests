@@ -1,0 +1,60 @@
+import test_tabs { BrowserTab, css, role, wait }
+import ./driver { drive_until, start_run, text_of }
+
+with test_tabs
+
+fn finished_hatchling() -> BrowserTab {
+  tab = start_run("Hatchling")
+  tab.set_frame_rate(20)
+  drive_until(tab, () => tab.count(css(".finale")) == 1)
+  tab
+}
+
+fn tenths(time: Str) -> Int {
+  (minutes, some(seconds)) = time.cut(':') else panic("that isn't a time")
+  (minutes.to_int() else 0) * 600 + (seconds.replace(".", "").to_int() else 0)
+}
+
+// The numbers in a path or a viewBox.
+fn numbers(text: Text?) -> List<F64> {
+  (text else "")
+    .replace("M", " ")
+    .replace("L", " ")
+    .words()
+    .list()
+    .filter_map(word => word.to_float())
+}
+
+test "the last lap ends on the whole dragon in skids, with a row for each lap" {
+  set_time_limit(120s)
+  tab = finished_hatchling()
+  expect tab.is_visible("Your hatchling, drawn in skids")
+    and not tab.is_visible(role(:button, "Pause"))
+
+  // The sixth track's corners reach from (-1000, -400) to (400, 1800).
+  points = List
+    .filled_by(6, i => numbers(tab.attribute(css(".portrait g:nth-child({i + 1}) .skids"), "d")))
+    .flat_map(layer => layer)
+    .chunks(2)
+    .map(pair => (pair[0], pair[1]))
+  (xs, ys) = (points.map(point => point.0), points.map(point => point.1))
+  reached = [xs.min(), ys.min(), xs.max(), ys.max()].map(edge => edge else 0.0)
+  for i, edge in [-1000.0, -400.0, 400.0, 1800.0] { expect reached[i].is_near(edge, 45.0) }
+
+  [left, top, width, height] = numbers(tab.attribute(css(".scene"), "viewBox")) else panic("no box")
+  expect points.all(((x, y)) => left < x < left + width and top < y < top + height)
+
+  rows = tab.texts(css(".laps tbody tr"))
+    .filter(row => not row.is_empty())
+    .map(row => row.words().list().map(word => "{word}"))
+  expect rows.map(row => row[..3].join(" "))
+    == ["1 1 1", "2 3 3", "3 7 7", "4 15 15", "5 31 31", "6 63 63"]
+  totals = tab.texts(css(".totals dd"))
+  expect totals[1] == "120 of 120"
+  expect 0 <= tenths(totals[0]) - rows.sum(row => tenths(row[3])) <= 5
+
+  wait(10s)
+  expect tab.texts(css(".totals dd")) == totals
+  tab.press("enter")
+  expect text_of(tab, "h1") == "Lap 1 of 6" and tab.count(css(".portrait")) == 0
+}
