@@ -7,8 +7,9 @@ import ./camera { Shot }
 import ./game { Game, LapResult }
 import ./play
 import ./portrait
+import ./records
 import ./scene { Scene }
-import ./wording { clock }
+import ./wording { clock, verdict }
 
 pub view Finale(game: Game, shot: Shot) {
   var is_looking_closer = false
@@ -19,7 +20,9 @@ pub view Finale(game: Game, shot: Shot) {
   <section class="panel finale">
     <h1>"Your {game.breed.name}, drawn in skids"</h1>
     <dl class="totals">
-      <div><dt>"time"</dt><dd>{clock(game.seconds())}</dd></div>
+      <div>
+        <dt>{verdict(game.seconds(), records.time_to_beat)}</dt><dd>{clock(game.seconds())}</dd>
+      </div>
       <div>
         <dt>"turns linked"</dt>
         <dd>"{links.with_commas()} " <small>"of {turns.with_commas()}"</small></dd>

@@ -1,13 +1,11 @@
-import test_tabs { BrowserTab, css, role, wait }
+import test_tabs { BrowserTab, css, open_tab, role, wait }
 import ./driver { drive_until, start_run, text_of }
 
 with test_tabs
 
-fn finished_hatchling() -> BrowserTab {
-  tab = start_run("Hatchling")
+fn drive_to_the_end(tab: BrowserTab) {
   tab.set_frame_rate(20)
   drive_until(tab, () => tab.count(css(".finale")) == 1)
-  tab
 }
 
 fn tenths(time: Str) -> Int {
@@ -27,7 +25,8 @@ fn numbers(text: Text?) -> List<F64> {
 
 test "the last lap ends on the whole dragon in skids, with a row for each lap" {
   set_time_limit(120s)
-  tab = finished_hatchling()
+  tab = start_run("Hatchling")
+  drive_to_the_end(tab)
   expect tab.is_visible("Your hatchling, drawn in skids")
     and not tab.is_visible(role(:button, "Pause"))
 
@@ -57,4 +56,26 @@ test "the last lap ends on the whole dragon in skids, with a row for each lap" {
   expect tab.texts(css(".totals dd")) == totals
   tab.press("enter")
   expect text_of(tab, "h1") == "Lap 1 of 6" and tab.count(css(".portrait")) == 0
+}
+
+test "a run's time is kept only if it's the best for its size" {
+  set_time_limit(120s)
+  best = each(50.0, 500.0)
+  tab = start_run("Hatchling")
+  tab.store(:local, "dragon-records", `{"best_seconds":{"elder":1234.56,"hatchling":` + "{best}}}")
+  drive_to_the_end(tab)
+  time = tab.texts(css(".totals dd"))[0]
+  expect tab.is_visible(if best == 50.0 { "your best is 0:50.0" } else { "new best, was 8:20.0" })
+
+  tab.click("Menu")
+  tab.reload()
+  expect tab.texts(css(".choice span:last-child"))
+    == ["best {if best == 50.0 { "0:50.0" } else { time }}", "about 6 min", "best 20:34.5"]
+}
+
+test "records that can't be read are ignored" {
+  tab = open_tab("/")
+  tab.store(:local, "dragon-records", "scribble")
+  tab.reload()
+  expect tab.texts(css(".choice span:last-child")) == ["about 2 min", "about 6 min", "about 22 min"]
 }

@@ -2,6 +2,7 @@
 import ./camera
 import ./controls
 import ./game { Breed, Game }
+import ./records
 import ./vector { Vector }
 
 // On the title screen the game plays itself. After a pause it holds still for a moment, so that the
@@ -57,7 +58,9 @@ task play_frames {
   var last_frame = await Window.next_frame()
   loop {
     seconds = await seconds_to_next_frame(edit last_frame)
+    was_ending = @run.is_ending()
     @run.advance(controls.steering, seconds)
+    if @run.is_ending() and not was_ending { records.enter(@run.breed, @run.seconds()) }
     @focus = camera.followed(@focus, @run, seconds)
   }
 }

@@ -27,6 +27,7 @@ fieldset { display: grid; grid-template-columns: repeat(3, 1fr); gap: 8px; margi
 .choice input { position: absolute; inset: 0; width: 100%; height: 100%; margin: 0; opacity: 0; cursor: inherit; }
 .choice strong { font: 700 1.1rem/1.4 var(--font-heading); }
 .choice span { font-size: 0.8rem; font-weight: 400; color: var(--dim); }
+.choice .best { color: var(--gold); }
 .choice:hover { background: rgb(255 255 255 / 0.06); }
 .choice:has(:checked) { border-color: var(--gold); background: rgb(255 197 61 / 0.12); }
 .choice:has(:focus-visible) { outline: 2px solid var(--paper); outline-offset: 2px; }

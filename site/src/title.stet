@@ -2,6 +2,8 @@
 import icons { Icon }
 import ./game { Breed }
 import ./play
+import ./records
+import ./wording { clock }
 
 var breed = Breed.dragon
 
@@ -42,6 +44,10 @@ view Choice(breed: Breed) {
     />
     <strong>{breed.title}</strong>
     <span>"{breed.laps} laps"</span>
-    <span>"about {breed.about_minutes} min"</span>
+    if records.best(breed) is some(seconds) {
+      <span class="best">"best {clock(seconds)}"</span>
+    } else {
+      <span>"about {breed.about_minutes} min"</span>
+    }
   </label>
 }
