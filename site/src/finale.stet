@@ -1,10 +1,12 @@
 // The last screen, with the dragon to look at and how each lap went.
+import browser
 import icons { Icon }
 import extra/data_table
 import extra/zoomable { Zoomable }
 import widgets/dialog
 import ./camera { Shot }
 import ./game { Game, LapResult }
+import ./keepsake
 import ./play
 import ./portrait
 import ./records
@@ -33,6 +35,7 @@ pub view Finale(game: Game, shot: Shot) {
       <button on.click={@is_looking_closer = true}>
         <Icon name={icons.zoom_in}/>"Look closer"
       </button>
+      <button on.click={save(game)}><Icon name={icons.download}/>"Save"</button>
       <button on.click={play.leave()}><Icon name={icons.house}/>"Menu"</button>
     </div>
     <LapTable results={game.results}/>
@@ -49,6 +52,10 @@ pub view Finale(game: Game, shot: Shot) {
       </div>
     </dialog.Dialog>
   }
+}
+
+fn save(game: Game) {
+  Files.download(File([keepsake.picture(game)], keepsake.file_name(game), type: "image/svg+xml"))
 }
 
 view LapTable(results: List<LapResult>) {

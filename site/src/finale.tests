@@ -13,6 +13,10 @@ fn tenths(time: Str) -> Int {
   (minutes.to_int() else 0) * 600 + (seconds.replace(".", "").to_int() else 0)
 }
 
+fn skids_of(tab: BrowserTab, lap: Int) -> Text {
+  tab.attribute(css(".portrait g:nth-child({lap}) .skids"), "d") else panic("it has no path")
+}
+
 // The numbers in a path or a viewBox.
 fn numbers(text: Text?) -> List<F64> {
   (text else "")
@@ -32,7 +36,7 @@ test "the last lap ends on the whole dragon in skids, with a row for each lap" {
 
   // The sixth track's corners reach from (-1000, -400) to (400, 1800).
   points = List
-    .filled_by(6, i => numbers(tab.attribute(css(".portrait g:nth-child({i + 1}) .skids"), "d")))
+    .filled_by(6, i => numbers(skids_of(tab, i + 1)))
     .flat_map(layer => layer)
     .chunks(2)
     .map(pair => (pair[0], pair[1]))
@@ -52,9 +56,17 @@ test "the last lap ends on the whole dragon in skids, with a row for each lap" {
   expect totals[1] == "120 of 120"
   expect 0 <= tenths(totals[0]) - rows.sum(row => tenths(row[3])) <= 5
 
+  expect tab.is_focused("Drive again")
+
+  // The saved picture has the same skids as the one on the screen.
+  tab.click("Save")
+  [file] = tab.downloads() else panic("there should be one download")
+  expect file.name == "hatchling-in-skids.svg" and file.text().contains("6 laps in {totals[0]}")
+  for lap in 1..=6 { expect file.text().contains("d=\"{skids_of(tab, lap)}\"") }
+
   wait(10s)
   expect tab.texts(css(".totals dd")) == totals
-  tab.press("enter")
+  tab.click("Drive again")
   expect text_of(tab, "h1") == "Lap 1 of 6" and tab.count(css(".portrait")) == 0
 }
 
