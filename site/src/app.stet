@@ -8,22 +8,24 @@ import ./finale { Finale }
 import ./pads { Pads }
 import ./play
 import ./scene { Scene }
+import ./sound
 import ./title { Title }
 
-type Command = pause
+type Command = pause | mute
 
 const commands = [
   shortcuts.Command { id: Command.pause, label: "Pause", keys: "escape" },
   shortcuts.Command { id: Command.pause, label: "Pause", keys: "p" },
+  shortcuts.Command { id: Command.mute, label: "Mute", keys: "m" },
 ]
 
 var listener = shortcuts.Listener()
 
 fn press_key(event: KeyEvent) {
-  if not play.can_pause { return }
   match @listener.press(event, commands) {
     some(:pause) => play.pause()
-    none => controls.press_key(event)
+    some(:mute) => sound.toggle()
+    none => if play.can_pause { controls.press_key(event) }
   }
 }
 
@@ -41,6 +43,14 @@ view Page() {
       <Run/>
     }
     <div class="corner-buttons">
+      <button
+        class="icon"
+        aria-label="Mute"
+        aria-pressed={sound.is_muted}
+        on.click={sound.toggle()}
+      >
+        <Icon name={if sound.is_muted { icons.volume_x } else { icons.volume_2 }}/>
+      </button>
       if play.can_pause {
         <button class="icon" aria-label="Pause" on.click={play.pause()}>
           <Icon name={icons.pause}/>

@@ -28,13 +28,15 @@ test "the title screen plays by itself, and Enter starts a run from the first la
   expect tab.is_visible(role(:img, "A paper track with 63 turns"))
   wait(6s)
   expect tab.is_visible(role(:img, "A paper track with 127 turns"))
+  tab.press("m")
   tab.press("enter")
   expect text_of(tab, "h1") == "Lap 1 of 8" and tab.count(css(".marks path")) == 0
 }
 
 test "each size of dragon has the laps that it says" {
   for (breed, laps) in [("Hatchling", 6), ("Dragon", 8), ("Elder", 10)] {
-    tab = open_tab("/")
+    tab = open_tab("/", browser: breed)
+    tab.press("m")
     tab.click(breed)
     expect tab.has_text(css(".choice", showing: breed), "{laps} laps")
     tab.click("Start driving")

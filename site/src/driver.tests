@@ -1,9 +1,10 @@
 // Helpers for page tests, which play the game as a person would.
 import test_tabs { BrowserTab, css, open_tab, wait }
 
-// Opens the page and starts a run.
+// Opens the page and starts a run. Sound would move the test to Chromium, which is far slower.
 pub fn start_run(breed: Str = "Dragon") -> BrowserTab {
   tab = open_tab("/")
+  tab.click("Mute")
   tab.click(breed)
   tab.click("Start driving")
   tab

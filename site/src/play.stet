@@ -3,6 +3,7 @@ import ./camera
 import ./controls
 import ./game { Breed, Game }
 import ./records
+import ./sound
 import ./vector { Vector }
 
 // On the title screen the game plays itself. After a pause it holds still for a moment, so that the
@@ -17,6 +18,7 @@ pub live shot = if @mode == :title { camera.wide_shot(@run) } else { camera.shot
 pub live can_pause = @mode is :playing | :resuming and not @run.is_ending()
 
 pub fn start(breed: Breed) {
+  sound.prepare()
   @run = Game(breed)
   @focus = camera.followed(@focus, @run, 0.0)
   @mode = :playing
@@ -55,13 +57,21 @@ task pause_on_blur {
 task play_frames {
   run while @mode == :playing and @run.phase != :over
 
+  on_exit(() => sound.hush())
   var last_frame = await Window.next_frame()
-  loop {
-    seconds = await seconds_to_next_frame(edit last_frame)
-    was_ending = @run.is_ending()
-    @run.advance(controls.steering, seconds)
-    if @run.is_ending() and not was_ending { records.enter(@run.breed, @run.seconds()) }
-    @focus = camera.followed(@focus, @run, seconds)
+  loop { play_frame(await seconds_to_next_frame(edit last_frame)) }
+}
+
+fn play_frame(seconds: F64) {
+  (links, laps_done) = (@run.lap.links, @run.results.size)
+  @run.advance(controls.steering, seconds)
+  @focus = camera.followed(@focus, @run, seconds)
+
+  sound.follow(@run)
+  if @run.lap.links > links { sound.play_link(@run) }
+  if @run.results.size > laps_done {
+    sound.play_finish()
+    if @run.is_ending() { records.enter(@run.breed, @run.seconds()) }
   }
 }
 

@@ -1,0 +1,26 @@
+import test_tabs { BrowserTab, becomes_true, open_tab, role, wait }
+
+with test_tabs
+
+fn is_mute_pressed(tab: BrowserTab) -> Bool {
+  tab.attribute(role(:button, "Mute"), "aria-pressed") == "true"
+}
+
+test "the sound can be muted by its button or by M, and stays that way" {
+  tab = open_tab("/")
+  expect not is_mute_pressed(tab)
+  tab.press("m")
+  tab.reload()
+  expect is_mute_pressed(tab)
+  tab.click("Mute")
+  expect not is_mute_pressed(tab)
+}
+
+test "a lap can be driven with the sound on" {
+  tab = open_tab("/")
+  tab.set_frame_rate(10)
+  tab.click("Start driving")
+  wait(2200ms)
+  tab.key_down("left")
+  expect becomes_true(2s, () => tab.is_visible("1 of 1 turn linked"))
+}
