@@ -12,19 +12,22 @@ const slide_angle = 0.72
 
 // The car closes about two thirds of the gap to a new slide or speed in this many seconds.
 const flick_seconds = 0.075
+const lean_seconds = 0.05
 const speed_up_seconds = 0.55
 const slow_down_seconds = 0.22
 
 // The tires go on marking for this long after a drift, which carries a mark through a flick.
 const smoke_seconds = 0.22
 
-const rear_axle = 9.0
+const rear_axle = 7.0
 
 // `course` is the direction of travel, and `slide` goes from -1, fully left, to 1, fully right.
+// `lean` is the slide that the body shows, which comes a moment later, so a flick leaves no kink.
 pub data Car {
   position: Vector,
   course: F64,
   slide: F64 = 0.0,
+  lean: F64 = 0.0,
   speed: F64 = 0.0,
   smoke_left: F64 = 0.0,
 }
@@ -34,7 +37,7 @@ pub fn Car.parked_at(checkpoint: Checkpoint) -> Car {
 }
 
 // The direction that the car points in.
-pub fn Car.nose(self) -> F64 { @course + @slide * slide_angle }
+pub fn Car.nose(self) -> F64 { @course + @lean * slide_angle }
 
 // The way that the car is drifting, if it is.
 pub fn Car.drift(self) -> Turn? {
@@ -54,6 +57,7 @@ pub fn Car.rear(self) -> Vector { @position - Vector.toward(@nose()) * rear_axle
 // changes side by itself, and a car that isn't steered goes straight on.
 pub fn Car.drive(edit self, steering: Turn?, aim: Vector, top_speed: F64, seconds: F64) {
   @slide = eased(@slide, steering.map(turn => sign(turn)) else 0.0, seconds / flick_seconds)
+  @lean = eased(@lean, @slide, seconds / lean_seconds)
   @smoke_left = if @drift() is none { max(@smoke_left - seconds, 0.0) } else { smoke_seconds }
   pace = if @speed < top_speed { speed_up_seconds } else { slow_down_seconds }
   @speed = eased(@speed, top_speed, seconds / pace)
@@ -67,7 +71,7 @@ pub fn Car.drive(edit self, steering: Turn?, aim: Vector, top_speed: F64, second
 pub fn Car.coasted(self, seconds: F64) -> Car {
   speed = eased(@speed, 0.0, seconds / slow_down_seconds)
   position = @position + Vector.toward(@course) * ((@speed - speed) * slow_down_seconds)
-  Car { ..self, position, speed, slide: eased(@slide, -2.0, seconds / slow_down_seconds) }
+  Car { ..self, position, speed, lean: eased(@lean, -2.0, seconds / slow_down_seconds) }
 }
 
 // The curvature of the circle that would take the car through `aim`. It's positive to the right.

@@ -4,7 +4,7 @@ import ./game { Game }
 import ./lap { Lap }
 import ./outlines
 import ./portrait
-import ./scenery { FinishLine, Gate, Hinge, Marks, Mat, Paper, Racer, StartLine }
+import ./scenery { FinishLine, Gate, Hinge, Marks, Mat, Paper, Racer, Smoke, StartLine }
 import ./skids { Skid }
 import ./stretch { Stretch, paper_width }
 import ./wording { turn_count }
@@ -53,6 +53,7 @@ view Table(game: Game) {
     <Marks skids={game.old_marks} ink={:faded}/>
     <Marks skids={game.guide} ink={:guide}/>
     <Marks skids={game.lap.trail.skids} ink={:fresh}/>
+    <Smoke trail={game.lap.trail}/>
     if not game.lap.is_finished() { <Gate checkpoint={game.lap.stretch().end}/> }
   }
 }

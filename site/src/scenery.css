@@ -17,6 +17,13 @@ path { fill: none; }
 .guide .left { stroke: var(--left); }
 .guide .right { stroke: var(--right); }
 
+.puff { fill: #f2f4f5; opacity: 0; transform-box: fill-box; transform-origin: center; animation: puff 0.5s ease-out; }
+
+@keyframes puff {
+  from { opacity: 0.55; scale: 0.5; }
+  to { scale: 1.9; }
+}
+
 .start-line { stroke: var(--ink); stroke-width: 3; }
 .finish-line path { stroke: var(--ink); stroke-width: 9; stroke-dasharray: 9; }
 

@@ -2,7 +2,7 @@
 import ./car { Car }
 import ./outlines { Sheet, placed }
 import ./progress { post_distance }
-import ./skids { Skid }
+import ./skids { Skid, Trail }
 import ./stretch { Checkpoint, Stretch, paper_width }
 
 const fine_lines = outlines.mat_lines(100)
@@ -52,6 +52,13 @@ pub view Marks(skids: List<Skid>, ink: Ink) {
 
 view Mark(skid: Skid) {
   <path class={skid.side.name} d={outlines.tire_lines(skid)}/>
+}
+
+// A puff rises from each new print, and fades by itself.
+pub view Smoke(trail: Trail) {
+  for (number, print) in trail.newest(18).reversed() key number {
+    <circle class="puff" cx={print.position.x} cy={print.position.y} r={9 + number * 7 % 5}/>
+  }
 }
 
 fn placed_at(checkpoint: Checkpoint) -> Text {

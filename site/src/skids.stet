@@ -34,6 +34,18 @@ pub fn Trail.mark(edit self, side: Turn, stretch: Int, print: Print) {
   if skid.side != side { @skids.push(Skid { side, stretch, prints: [print] }) }
 }
 
+// The last few prints that were made, each with a number that it keeps.
+pub fn Trail.newest(self, count: Size) -> List<(Int, Print)> {
+  var found = List<(Int, Print)>()
+  for skid_index in reverse max(@skids.size - 2, 0)..@skids.size {
+    for i, print in reverse @skids[skid_index].prints {
+      if found.size < count { found.push((skid_index * 1000 + i, print)) }
+    }
+  }
+
+  found
+}
+
 pub fn Trail.lift(edit self) { @is_marking = false }
 
 // The marks as they lie on the new half of a track that has opened at `hinge`, and now has

@@ -9,6 +9,7 @@ test "a flick joins two skids, and lifting the tires leaves a gap" {
   trail.lift()
   trail.mark(:right, 3, at(90.0, 0.0))
 
+  expect trail.newest(2).map(((_, print)) => print.position.x) == [90.0, 30.0]
   expect trail.skids.map(xs) == [[0.0, 10.0, 20.0], [20.0, 30.0], [90.0]]
   expect trail.skids.map(skid => (skid.side, skid.stretch))
     == [(:left, 1), (:right, 2), (:right, 3)]
