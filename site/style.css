@@ -66,7 +66,7 @@ main.night { background: var(--night); transition: background 4s; }
 .pause { width: 20rem; border-color: rgb(255 255 255 / 0.15); background: #0a2223; color: var(--paper); text-align: center; }
 .pause[open] { display: grid; gap: 12px; }
 .pause > * { margin: 0; }
-.pause h2 { font-size: 1.8rem; }
+.pause h2 { font: 700 1.8rem var(--font-heading); }
 .pause p { color: var(--dim); }
 
 @keyframes appear { from { opacity: 0; } }

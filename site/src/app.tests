@@ -106,3 +106,29 @@ test "giving up goes back to the title, and the next run starts afresh" {
   expect text_of(tab, "h1") == "Lap 1 of 6" and tab.texts(role(:timer)) == ["0:00.0"]
   expect tab.count(css(".marks path")) == 0
 }
+
+test "nothing hides the car or the start button on a phone, either way up" {
+  for (width, height) in [(360, 700), (800, 360)] {
+    tab = open_tab("/", browser: "phone {width}")
+    tab.set_frame_rate(10)
+    tab.resize(width, height)
+    start = tab.bounding_box("Start driving")
+    expect start.y + start.height <= F64(height) and not tab.overflows_horizontally(css(".panel"))
+
+    tab.click("Start driving")
+    wait(1500ms)
+    boxes = [
+      ".car", ".banner > div", ".dashboard", ".corner-buttons", ".pads .left", ".pads .right",
+      ".pace-notes .now",
+    ].map(part => tab.bounding_box(css(part)))
+    for i, box in boxes { expect not boxes[..i].any(other => other.overlaps(box)) }
+    tab.close()
+  }
+}
+
+test "clicking and typing at random breaks nothing" {
+  set_time_limit(120s)
+  tab = open_tab("/")
+  tab.set_frame_rate(4)
+  tab.run_random_steps(40)
+}

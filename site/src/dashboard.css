@@ -23,7 +23,7 @@
 
 .banner { inset: auto 12px 116px; display: grid; justify-items: center; text-align: center; }
 .banner > div { padding: 12px 24px; border-radius: 14px; background: var(--glass); animation: appear 0.25s; }
-.banner h2 { font-size: 1.5rem; }
+.banner h2 { font: 700 1.6rem/1.3 var(--font-heading); }
 .banner p { color: var(--dim); }
 .banner:has(.formula) { bottom: 20px; }
 
@@ -74,4 +74,12 @@
   .banner h2 { font-size: 1.2rem; }
   .formula { gap: 10px; }
   .formula dd { font-size: 1.15rem; }
+}
+
+/* On a phone that's held sideways, a banner in the middle would hide the car. */
+@media (max-height: 500px) and (orientation: landscape) {
+  .banner:not(:has(.formula)) { inset: 12px 68px auto 350px; }
+  .banner > div { padding: 8px 14px; }
+  .banner h2 { font-size: 1.2rem; }
+  .pace-notes { bottom: 10px; }
 }

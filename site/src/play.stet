@@ -45,10 +45,11 @@ task finish_resuming {
   @mode = :playing
 }
 
-// A key that's let go in another window is never reported, so that's as good as a pause.
+// Looking away pauses the run. It lets go of the keys too, since one that's let go in another
+// window is never reported.
 task pause_on_blur {
   loop {
-    await Window.wait_for(["blur"])
+    await Window.wait_for(["blur", "visibilitychange"])
     controls.release_all()
     pause()
   }

@@ -1,6 +1,6 @@
 path { fill: none; }
 
-.mat-lines { stroke: rgb(190 255 235 / 0.07); vector-effect: non-scaling-stroke; }
+.mat-lines { stroke: rgb(190 255 235 / 0.07); stroke-width: 1px; vector-effect: non-scaling-stroke; }
 
 .shadow { stroke: rgb(0 12 12 / 0.4); transform: translate(4px, 7px); }
 .strip { stroke: var(--paper); }

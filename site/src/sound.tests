@@ -20,6 +20,7 @@ test "a lap can be driven with the sound on" {
   tab = open_tab("/")
   tab.set_frame_rate(10)
   tab.click("Start driving")
+  for _ in 0..2 { tab.click("Mute") }
   wait(2200ms)
   tab.key_down("left")
   expect becomes_true(2s, () => tab.is_visible("1 of 1 turn linked"))
