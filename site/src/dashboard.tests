@@ -30,7 +30,7 @@ test "the third lap's turns are spelled out as it unfolds, and then called in or
 
   drive_until(tab, () => text_of(tab, ".checkpoint-count") == "5 of 9 checkpoints")
   expect pace_notes(tab) == "left right right finish" and text_of(tab, ".chain strong") == "×4"
-  expect tab.attribute(role(:progressbar), "value") == "5"
+  expect ["value", "max"].map(name => tab.attribute(role(:progressbar), name) else "") == ["5", "9"]
   expect transform_of(tab, ".gate") == "translate(-200 -300) rotate(90.0)"
 }
 

@@ -30,6 +30,9 @@ fn numbers(text: Text?) -> List<F64> {
 test "the last lap ends on the whole dragon in skids, with a row for each lap" {
   set_time_limit(120s)
   tab = start_run("Hatchling")
+
+  // The first corner is missed, so that the turns and the links differ.
+  wait(4s)
   drive_to_the_end(tab)
   expect tab.is_visible("Your hatchling, drawn in skids")
     and not tab.is_visible(role(:button, "Pause"))
@@ -51,9 +54,9 @@ test "the last lap ends on the whole dragon in skids, with a row for each lap" {
     .filter(row => not row.is_empty())
     .map(row => row.words().list().map(word => "{word}"))
   expect rows.map(row => row[..3].join(" "))
-    == ["1 1 1", "2 3 3", "3 7 7", "4 15 15", "5 31 31", "6 63 63"]
+    == ["1 1 0", "2 3 3", "3 7 7", "4 15 15", "5 31 31", "6 63 63"]
   totals = tab.texts(css(".totals dd"))
-  expect totals[1] == "120 of 120"
+  expect totals[1] == "119 of 120"
   expect 0 <= tenths(totals[0]) - rows.sum(row => tenths(row[3])) <= 5
 
   expect tab.is_focused("Drive again")
