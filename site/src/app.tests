@@ -1,5 +1,5 @@
 import test_tabs { becomes_true, css, open_tab, role, wait }
-import ./driver { drive_to_banner, hold, start_run, text_of, transform_of }
+import ./driver { drive_to_banner, hold, path_of, start_run, text_of, transform_of }
 
 with test_tabs
 
@@ -13,12 +13,17 @@ test "holding left finishes the first lap, and the track then swings out a copy 
   expect becomes_true(3s, () => tab.count(css(".new-half")) == 1)
   expect transform_of(tab, ".new-half") == "rotate(-90.00 200 -200)"
   expect tab.count(css(".new-half .guide .right")) == 1
+  expect path_of(tab, ".new-half .strip") == "M100 -200A100 100 0 0 1 0 -300L0 -400"
+  first_lap_marks = path_of(tab, ".fresh path")
   wait(2300ms)
   expect transform_of(tab, ".new-half") == "rotate(0.00 200 -200)"
 
   wait(500ms)
   expect tab.is_visible(role(:img, "A paper track with 3 turns"))
   expect tab.count(css(".guide .right")) == 1 and tab.count(css(".fresh path")) == 0
+  expect path_of(tab, ".faded path") == first_lap_marks
+  expect path_of(tab, ".strip")
+    == "M0 0L100 0A100 100 0 0 0 200 -100A100 100 0 0 0 100 -200A100 100 0 0 1 0 -300L0 -400"
   expect transform_of(tab, ".car") == "translate(30 0) rotate(0.0)"
   expect transform_of(tab, ".finish-line") == "translate(0 -370) rotate(-90.0)"
 }

@@ -19,3 +19,13 @@ test "the camera never jumps or loses the car, and ends on the whole dragon" {
     expect skid.prints.all(print => last.shows(print.position, 100.0))
   }
 }
+
+test "only the last lap pulls back as it's driven" {
+  var game = Game(:hatchling), widest = List.filled(6, 0.0)
+  while not game.is_ending() {
+    if game.phase == :driving { widest[game.lap_number() - 1] = shot(game, Vector {}).size.x }
+    game.autoplay(1.0 / 60.0)
+  }
+
+  expect widest[..5].all(size => size == 600.0) and 940.0 < widest[5] <= 960.0
+}

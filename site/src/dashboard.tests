@@ -8,6 +8,11 @@ fn pace_notes(tab: BrowserTab) -> Text {
   List.filled_by(count, i => tab.name_of(css(".pace-notes li:nth-child({i + 1})"))).join(" ")
 }
 
+// The seconds of a time that's under a minute, at the end of some words.
+fn seconds_in(words: Str) -> F64 {
+  words.cut_last(':').1?.to_float() else panic("there's no time")
+}
+
 test "the clock waits for the start, and then keeps time" {
   tab = start_run()
   wait(1500ms)
@@ -32,6 +37,24 @@ test "the third lap's turns are spelled out as it unfolds, and then called in or
   expect pace_notes(tab) == "left right right finish" and text_of(tab, ".chain strong") == "×4"
   expect ["value", "max"].map(name => tab.attribute(role(:progressbar), name) else "") == ["5", "9"]
   expect transform_of(tab, ".gate") == "translate(-200 -300) rotate(90.0)"
+}
+
+test "a long list of turns is cut down to the seven on each side of the new one" {
+  set_time_limit(120s)
+  tab = start_run()
+  tab.set_frame_rate(20)
+  drive_to_banner(tab, "Lap 4 in")
+  drive_to_banner(tab, "new turn")
+  expect text_of(tab, ".formula dd").replace(" ", "") == "…LLRRLRR|L|LLRLLRR…"
+}
+
+test "a finish shows that lap's time, while the clock has the whole run's" {
+  tab = start_run()
+  drive_to_banner(tab, "Lap 1 in")
+  first = seconds_in(text_of(tab, ".banner h2"))
+  drive_to_banner(tab, "Lap 2 in")
+  second = seconds_in(text_of(tab, ".banner h2"))
+  expect seconds_in(tab.texts(role(:timer))[0]).is_near(first + second, 0.11) and first > 2.0
 }
 
 test "a car that misses the corner is put back, with its checkpoints as they were" {

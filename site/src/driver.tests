@@ -17,6 +17,10 @@ pub fn hold(tab: BrowserTab, key: Str, time: Duration) {
   tab.key_up(key)
 }
 
+pub fn path_of(tab: BrowserTab, selector: Str) -> Text {
+  tab.attribute(css(selector), "d") else panic("it has no path")
+}
+
 // The transform of the one element that matches.
 pub fn transform_of(tab: BrowserTab, selector: Str) -> Text {
   tab.attribute(css(selector), "transform") else panic("it has no transform")

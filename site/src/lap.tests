@@ -130,3 +130,12 @@ test "no mark is drawn across the jump when a car is put back" {
     }
   }
 }
+
+test "a corner that's hardly drifted ends the chain, even on the paper" {
+  var lap = Lap(Track(3))
+  drive_to(edit lap, 3)
+  while lap.stretch().distance_along(lap.car.position) < 140.0 { lap.step(:right, tick) }
+  lap.corner.drifted = 0.1
+  drive_to(edit lap, 4)
+  expect lap.is_on_paper() and lap.chain == 0 and lap.links == 2
+}
