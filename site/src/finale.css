@@ -11,10 +11,11 @@ h1 { font: 700 clamp(1.4rem, 2.6vw, 2.1rem)/1.1 var(--font-heading); }
 .buttons .primary { flex-basis: 100%; }
 
 /* A lap's color is that of the part of the dragon that it added. */
-.swatch { padding-left: 8px; border-left: 14px solid; }
+.swatch { display: inline-block; width: 2.6em; line-height: 14px; border-left: 14px solid; }
 
 .laps { --background: transparent; --row-background: transparent; margin: 0; padding: 0; }
 .laps :global(table) { width: 100%; min-width: 0; }
 .laps :global(th), .laps :global(td) { width: auto; min-width: 0; height: 30px; padding: 0 8px; background: none; }
 
 .close-up { width: 100vw; max-width: none; height: 100dvh; max-height: none; margin: 0; padding: 0; border: 0; border-radius: 0; overflow: hidden; background: var(--night); }
+.close-up > :global(*) { margin: 0; }

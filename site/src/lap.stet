@@ -47,7 +47,12 @@ pub fn Lap.new(take track: Track) -> Lap {
   Lap { car: Car.parked_at(track.stretches[0].start), progress: Progress(), track }
 }
 
-pub fn Lap.is_finished(self) -> Bool { @progress.passed == @track.stretches.size }
+pub fn Lap.is_finished(self) -> Bool {
+  // There's a checkpoint after the start, one after each turn, and one at the finish.
+  claim result == (@progress.passed == @track.turns.size + 2)
+
+  @progress.passed == @track.stretches.size
+}
 
 // The stretch that's being driven, or the last one once the lap is over.
 pub fn Lap.stretch(self) -> Stretch {
