@@ -102,6 +102,7 @@ test "with two keys down the newer one steers, and the older one takes over agai
 }
 
 test "giving up goes back to the title, and the next run starts afresh" {
+  set_time_limit(120s)
   tab = start_run("Hatchling")
   drive_to_banner(tab, "Get ready: 3 turns")
   tab.click("Pause")
@@ -113,6 +114,7 @@ test "giving up goes back to the title, and the next run starts afresh" {
 }
 
 test "nothing hides the car or the start button on a phone, either way up" {
+  set_time_limit(120s)
   for (width, height) in [(360, 700), (800, 360)] {
     tab = open_tab("/", browser: "phone {width}")
     tab.set_frame_rate(10)

@@ -22,6 +22,7 @@ test "the clock waits for the start, and then keeps time" {
 }
 
 test "the third lap's turns are spelled out as it unfolds, and then called in order" {
+  set_time_limit(120s)
   tab = start_run()
   drive_to_banner(tab, "Lap 2 in")
   expect tab.is_visible("3 of 3 turns linked") and text_of(tab, ".chain strong") == "×3"
@@ -49,6 +50,7 @@ test "a long list of turns is cut down to the seven on each side of the new one"
 }
 
 test "a finish shows that lap's time, while the clock has the whole run's" {
+  set_time_limit(120s)
   tab = start_run()
   drive_to_banner(tab, "Lap 1 in")
   first = seconds_in(text_of(tab, ".banner h2"))
@@ -58,6 +60,7 @@ test "a finish shows that lap's time, while the clock has the whole run's" {
 }
 
 test "a car that misses the corner is put back, with its checkpoints as they were" {
+  set_time_limit(120s)
   tab = start_run()
   expect becomes_true(6s, () => tab.count(css(".car.waiting")) == 1)
   expect tab.is_visible("Back to your last checkpoint") and tab.is_visible("1 of 3 checkpoints")

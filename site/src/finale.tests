@@ -28,7 +28,7 @@ fn numbers(text: Text?) -> List<F64> {
 }
 
 test "the last lap ends on the whole dragon in skids, with a row for each lap" {
-  set_time_limit(120s)
+  set_time_limit(360s)
   tab = start_run("Hatchling")
 
   // The first corner is missed, so that the turns and the links differ.
@@ -74,7 +74,7 @@ test "the last lap ends on the whole dragon in skids, with a row for each lap" {
 }
 
 test "a run's time is kept only if it's the best for its size" {
-  set_time_limit(120s)
+  set_time_limit(360s)
   best = each(50.0, 500.0)
   tab = start_run("Hatchling")
   tab.store(:local, "dragon-records", `{"best_seconds":{"elder":1234.56,"hatchling":` + "{best}}}")

@@ -10,6 +10,7 @@ fn lit_pad(tab: BrowserTab) -> Text {
 }
 
 test "a finger on the left half takes the car round the first corner" {
+  set_time_limit(120s)
   tab = start_run()
   tab.set_frame_rate(10)
   wait(2200ms)

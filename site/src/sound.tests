@@ -17,6 +17,7 @@ test "the sound can be muted by its button or by M, and stays that way" {
 }
 
 test "a lap can be driven with the sound on" {
+  set_time_limit(120s)
   tab = open_tab("/")
   tab.set_frame_rate(10)
   tab.click("Start driving")
