@@ -38,6 +38,12 @@ pub type Lap {
   corner: CornerSoFar = CornerSoFar {},
 }
   claim @progress.passed <= @track.stretches.size
+  // The mat takes no marks.
+  claim every skid in @trail.skids {
+    every print in skid.prints {
+      any stretch in @track.stretches { takes_print(stretch, print) }
+    }
+  }
 
 data CornerSoFar { drifted: F64 = 0.0, has_left_paper: Bool = false }
 
@@ -143,11 +149,17 @@ fn Lap.drive(edit self, steering: Turn?, seconds: F64) {
 
 // The mat takes no marks, so every mark is on paper that can carry it along.
 fn Lap.leave_marks(edit self) {
-  if @car.skid() is some(side) and @is_on_paper() {
-    @trail.mark(side, @progress.passed, Print { position: @car.rear(), angle: @car.nose() })
+  print = Print { position: @car.rear(), angle: @car.nose() }
+  if @car.skid() is some(side) and takes_print(@stretch(), print) {
+    @trail.mark(side, @progress.passed, print)
   } else {
     @trail.lift()
   }
+}
+
+// The tail hangs out in a drift, so a tire can be over the mat while the car is still on the paper.
+fn takes_print(stretch: Stretch, print: Print) -> Bool {
+  stretch.covers(print.tire(:left)) and stretch.covers(print.tire(:right))
 }
 
 fn Lap.score_corner(edit self) {

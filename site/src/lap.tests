@@ -1,10 +1,11 @@
 import random
+import ./surveyor
 
 const tick = 1.0 / 120.0
 
 // Drives as a person does, who holds the key for each corner, and changes keys up to `error`
 // seconds early or late. A person who is late on average has a `lag`.
-fn driven_by_hand(folds: Int, error: F64, lag: F64 = 0.0) -> Lap {
+pub fn driven_by_hand(folds: Int, error: F64, lag: F64 = 0.0) -> Lap {
   var lap = Lap(Track(folds)), rng = random.new(1)
   stretches = lap.track.stretches
   delays = List.filled_by(stretches.size + 1, _ => lag + error * (2.0 * rng.float() - 1.0))
@@ -129,6 +130,24 @@ test "no mark is drawn across the jump when a car is put back" {
       expect (skid.prints[i].position - skid.prints[i - 1].position).length() < 14.0
     }
   }
+}
+
+test "the mat takes no marks, even from a tail that hangs over the paper's edge" {
+  lap = driven_by_hand(5, each(0.06, 0.1, 0.2), lag: each(-0.1, 0.05, 0.2))
+  expect lap.is_finished() and lap.trail.skids.size >= 16
+  expect surveyor.are_on_paper(lap.trail.skids, lap.track.turns)
+}
+
+test "a drift on the mat leaves a gap in the marks, which begin again on the paper" {
+  var lap = Lap(Track(2))
+  drive_to(edit lap, 1)
+  hold(edit lap, none, 0.15)
+  while lap.is_on_paper() { lap.step(none, tick) }
+  hold(edit lap, :left, 0.3)
+  expect lap.car.drift() == :left and not lap.is_on_paper() and lap.trail.skids.is_empty()
+
+  drive_to(edit lap, 3)
+  expect not lap.trail.skids.is_empty()
 }
 
 test "a corner that's hardly drifted ends the chain, even on the paper" {

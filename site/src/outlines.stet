@@ -2,10 +2,10 @@
 import math { pi }
 import ./skids { Skid }
 import ./stretch { Stretch, corner_radius, paper_width, sign }
+import ./turns { Turn }
 import ./vector { Vector }
 
 const half_width = F64(paper_width) / 2.0
-const half_axle = 8.0
 
 // The track is drawn in sheets of this many stretches, so the browser can skip those out of sight.
 pub const sheet_size = 16
@@ -90,10 +90,9 @@ pub fn hinge(corner: Stretch, opened: F64) -> Text {
 // The two lines that a skid's rear tires left.
 pub fn tire_lines(skid: Skid) -> Text {
   var path = ""
-  for aside in [-half_axle, half_axle] {
+  for side in Turn.all {
     for i, print in skid.prints {
-      tire = print.position + Vector.toward(print.angle + pi / 2.0) * aside
-      path.add("{if i == 0 { "M" } else { "L" }}{pair(tire)}")
+      path.add("{if i == 0 { "M" } else { "L" }}{pair(print.tire(side))}")
     }
   }
 

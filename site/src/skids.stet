@@ -1,13 +1,21 @@
 // Tire marks, and the copy of them that unfolds with the track.
 import math { pi }
+import ./stretch { sign }
 import ./turns { Turn }
 import ./vector { Vector }
 
 // The tires print this often along a mark.
 const print_spacing = 9.0
 
+const half_axle = 8.0
+
 // Where the middle of the rear axle was, and which way the car pointed.
 pub data Print { position: Vector, angle: F64 }
+
+// Where one of the rear tires was.
+pub fn Print.tire(self, side: Turn) -> Vector {
+  @position + Vector.toward(@angle + pi / 2.0) * (sign(side) * half_axle)
+}
 
 // One unbroken drift to one side. `stretch` is the index of the stretch on which it began.
 pub data Skid { side: Turn, stretch: Int, prints: List<Print> }

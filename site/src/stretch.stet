@@ -8,6 +8,9 @@ import ./vector { Vector, wrapped }
 pub const corner_radius = 100
 pub const paper_width = 72
 
+// The paper goes on this far behind the start line, and past the finish line.
+pub const end_margin = 30
+
 // A line across the track, which is to be crossed in the direction of `heading`.
 pub data Checkpoint { center: Point, heading: Heading }
 
@@ -64,6 +67,14 @@ pub fn Stretch.distance_along(self, position: Vector) -> F64 {
 // How far `position` is from the center line.
 pub fn Stretch.distance_from(self, position: Vector) -> F64 {
   (position - @point_at(@distance_along(position))).length()
+}
+
+// Whether `position` is on this stretch's paper, or on the little that's sure to be past its ends.
+pub fn Stretch.covers(self, position: Vector) -> Bool {
+  along = @distance_along(position)
+  (offset, forward) = (position - @point_at(along), Vector.toward(@angle_at(along)))
+  beyond = offset.x * forward.x + offset.y * forward.y
+  offset.length() <= F64(paper_width) / 2.0 and beyond.abs() <= F64(end_margin)
 }
 
 // The center of a corner's circle.

@@ -1,10 +1,7 @@
 // The track, which is a folded strip of paper with each crease opened to a right angle.
 import ./grid { Heading, Point, turned }
-import ./stretch { Checkpoint, Stretch, corner_radius }
+import ./stretch { Checkpoint, Stretch, corner_radius, end_margin }
 import ./turns { Folds, Turn, most_folds }
-
-// The paper goes on this far behind the start line, and past the finish line.
-pub const end_margin = 30
 
 // A track can only be made by unfolding a shorter one, so every track is a dragon curve.
 pub type Track {

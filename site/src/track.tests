@@ -1,4 +1,5 @@
 import ./stretch { paper_width }
+import ./surveyor
 import ./vector { Vector }
 
 test "the second track goes east, north, west and north" {
@@ -55,4 +56,20 @@ test "a position is measured against the nearest point of a stretch" {
   expect corner.distance_from(crease).is_near(41.42, 0.01)
   expect corner.distance_from(Vector { x: 70.0, y: 40.0 }).is_near(50.0, 0.01)
   expect corner.distance_from(Vector { x: 200.0, y: -160.0 }).is_near(60.0, 0.01)
+}
+
+test "a stretch covers all of its own paper, and none of the mat" {
+  track = Track(3)
+  for x in -450..=300 by 7 {
+    for y in -500..=100 by 7 {
+      point = Vector { x: F64(x) + 0.25, y: F64(y) + 0.25 }
+      under = surveyor.stretches_at(point, track.turns)
+      for i, stretch in track.stretches {
+        // The margins, behind the start line and past the finish line, belong to no stretch.
+        is_margin = (i == 0 and x < 30) or (i == 8 and y < -370)
+        expect if under.has(i) and not is_margin { stretch.covers(point) }
+        expect if stretch.covers(point) { under.any(other => (other - i).abs() <= 1) }
+      }
+    }
+  }
 }

@@ -1,0 +1,57 @@
+// A slow, plain model of where the paper lies, for tests to check the game against. It works from
+// the list of turns alone, and uses none of the game's geometry.
+import ./skids { Skid }
+import ./turns { Turn }
+import ./vector { Vector }
+
+// A piece of the strip, in a frame where it begins at `origin` and sets off along `forward`.
+data Piece { origin: Vector, forward: Vector, turn: Turn? }
+
+// The strip starts east from (0, 0). It has a straight of 100, a quarter circle of radius 100 for
+// each turn, and another straight.
+fn pieces(turns: [Turn]) -> List<Piece> {
+  var forward = Vector { x: 1.0 }, origin = Vector { x: 100.0 }
+  var found: List<Piece> = [Piece { origin: Vector {}, forward, turn: none }]
+  for turn in turns {
+    found.push(Piece { origin, forward, turn })
+    next = Vector { x: forward.y, y: -forward.x } * if turn == :left { 1.0 } else { -1.0 }
+    (origin, forward) = (origin + (forward + next) * 100.0, next)
+  }
+
+  found.push(Piece { origin, forward, turn: none })
+  found
+}
+
+// The paper reaches 36 to each side of the center line, and a hair more for rounding.
+fn Piece.has(self, point: Vector) -> Bool {
+  offset = point - @origin
+  ahead = offset.x * @forward.x + offset.y * @forward.y
+  right = offset.y * @forward.x - offset.x * @forward.y
+  turn = @turn else return -1e-6 <= ahead <= 100.000001 and right.abs() <= 36.000001
+  outward = 100.0 + if turn == :left { right } else { -right }
+  radius = (ahead * ahead + outward * outward).sqrt()
+  ahead >= -1e-6 and outward >= -1e-6 and (radius - 100.0).abs() <= 36.000001
+}
+
+// The stretches whose paper is under this point.
+pub fn stretches_at(point: Vector, turns: [Turn]) -> List<Int> {
+  var found = List<Int>()
+  for i, piece in pieces(turns) {
+    if piece.has(point) { found.push(i) }
+  }
+
+  found
+}
+
+// Whether both tires of every print are on the paper, from the stretch numbered `from` onward.
+pub fn are_on_paper(skids: [Skid], turns: [Turn], from: Int = 0) -> Bool {
+  paper = pieces(turns)
+  every skid in skids {
+    every print in skid.prints {
+      axle = Vector { x: -print.angle.sin(), y: print.angle.cos() } * 8.0
+      every tire in [print.position - axle, print.position + axle] {
+        paper[from..].any(piece => piece.has(tire))
+      }
+    }
+  }
+}
