@@ -65,6 +65,13 @@ test "a car that misses the corner is put back, with its checkpoints as they wer
   expect becomes_true(6s, () => tab.count(css(".car.waiting")) == 1)
   expect tab.is_visible("Back to your last checkpoint") and tab.is_visible("1 of 3 checkpoints")
   expect transform_of(tab, ".car") == "translate(100 0) rotate(0.0)"
+
+  // The clock runs while it waits.
+  lost_at = seconds_in(tab.texts(role(:timer))[0])
+  wait(600ms)
+  expect tab.count(css(".car.waiting")) == 1
+  expect seconds_in(tab.texts(role(:timer))[0]).is_near(lost_at + 0.6, 0.11)
+
   drive_to_banner(tab, "Lap 1 in")
   expect tab.is_visible("0 of 1 turn linked")
 }

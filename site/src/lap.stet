@@ -49,6 +49,7 @@ data CornerSoFar { drifted: F64 = 0.0, has_left_paper: Bool = false }
 
 pub fn Lap.new(take track: Track) -> Lap {
   claim result.progress.passed == 0 and identical(result.track, track)
+  claim result.seconds == 0.0 and result.restart_wait == 0.0
 
   Lap { car: Car.parked_at(track.stretches[0].start), progress: Progress(), track }
 }
@@ -92,7 +93,9 @@ pub fn Lap.point_ahead(self, distance: F64) -> Vector {
 // Plays a moment of the lap, which should be short enough for the car's move to count as straight.
 pub fn Lap.step(edit self, steering: Turn?, seconds: F64) {
   spec before = old @progress.passed
-  spec is_driven = not old @is_finished() and not (old @restart_wait > 0.0) and not old @is_lost()
+  spec is_waiting = not old @is_finished() and old @restart_wait > 0.0
+  spec is_put_back = not old @is_finished() and not is_waiting and old @is_lost()
+  spec is_driven = not old @is_finished() and not is_waiting and not is_put_back
   spec from = Point.nearest(old @car.position)
 
   // The count goes up by one if the car is driven through its next checkpoint. Nothing else changes
@@ -106,8 +109,22 @@ pub fn Lap.step(edit self, steering: Turn?, seconds: F64) {
   }
 
   // A lost car goes back to the start of its own stretch, whichever stretch it's nearest to.
-  claim if not old @is_finished() and not (old @restart_wait > 0.0) and old @is_lost() {
-    identical(@car, Car.parked_at(@track.stretches[before].start))
+  claim if is_put_back {
+    identical(@car, Car.parked_at(@track.stretches[before].start)) and @restart_wait == 0.9
+  }
+
+  // It stands there until its wait has run down, and nothing else starts a wait.
+  claim if is_waiting {
+    identical(@car, old @car) and identical(@restart_wait, old @restart_wait - seconds)
+  }
+
+  claim if is_driven { identical(@restart_wait, old @restart_wait) }
+
+  // The clock runs until the finish, whatever the car is doing, and then nothing changes.
+  claim if old @is_finished() {
+    identical(self, old self)
+  } else {
+    identical(@seconds, old @seconds + seconds)
   }
 
   if @is_finished() { return }

@@ -109,6 +109,19 @@ test "a car that has turned round doesn't circle for ever" {
   ])
 }
 
+test "the clock runs while a lost car is put back, and the car waits whatever is pressed" {
+  var lap = Lap(Track(1))
+  while not lap.is_lost() { lap.step(none, tick) }
+  lost_at = lap.seconds
+
+  hold(edit lap, :left, 0.85)
+  expect lap.seconds.is_near(lost_at + 0.85, 1e-6)
+  expect lap.car == Car { position: Vector { x: 100.0, y: 0.0 }, course: 0.0 }
+
+  hold(edit lap, :left, 0.1)
+  expect lap.seconds.is_near(lost_at + 0.95, 1e-6) and lap.car.position.x > 100.0
+}
+
 test "the clock stops at the finish" {
   var lap = driven_by_hand(1, 0.0)
   seconds = lap.seconds
