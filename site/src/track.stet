@@ -10,14 +10,44 @@ pub type Track {
   pub readonly stretches: List<Stretch>,
 }
   claim @turns == dragon_turns(@folds)
-  // There's a corner for each turn, in order, between two straights.
-  claim @stretches.size == @turns.size + 2
-  claim every i, turn in @turns { @stretches[i + 1].turn == turn }
+  claim follows_turns(@stretches, @turns)
 
 spec fn dragon_turns(folds: Int) -> [Turn] {
   if folds <= 0 { return [] }
   previous = dragon_turns(folds - 1)
   previous + [Turn.left] + previous.reversed().map(turn => turn.swapped())
+}
+
+// This leaves only one way to lay out a list of turns, so it fixes where every checkpoint is.
+spec fn follows_turns(stretches: [Stretch], turns: [Turn]) -> Bool {
+  // There's a corner for each turn, in order, between two straights.
+  stretches.size == turns.size + 2
+    and stretches[0].turn is none
+    and stretches[turns.size + 1].turn is none
+    and (every i, turn in turns { stretches[i + 1].turn == turn })
+    and is_unbroken(stretches)
+}
+
+// From the start line on, each stretch starts where the last ended, and bends as its turn says.
+spec fn is_unbroken(stretches: [Stretch]) -> Bool {
+  stretches.size > 0
+    and stretches[0].start == Checkpoint { center: Point { x: 30, y: 0 }, heading: :east }
+    and (every i in 1..stretches.size { stretches[i].start == stretches[i - 1].end })
+    and (every stretch in stretches { bends_as_it_says(stretch) })
+}
+
+// A straight is 70 long. A corner goes 100 along its old heading and 100 along its new one. As y
+// points down, a left takes east, which is (1, 0), to north, which is (0, -1).
+spec fn bends_as_it_says(stretch: Stretch) -> Bool {
+  Stretch { start, end, turn } = stretch
+  (dx, dy) = (start.heading.dx, start.heading.dy)
+  heading = (end.heading.dx, end.heading.dy)
+  moved = (end.center.x - start.center.x, end.center.y - start.center.y)
+  match turn {
+    none => heading == (dx, dy) and moved == (70 * dx, 70 * dy)
+    some(:left) => heading == (dy, -dx) and moved == (100 * (dx + dy), 100 * (dy - dx))
+    some(:right) => heading == (-dy, dx) and moved == (100 * (dx - dy), 100 * (dy + dx))
+  }
 }
 
 pub fn Track.new(folds: Folds) -> Track {
@@ -51,13 +81,16 @@ pub fn Track.paper(self) -> List<Stretch> {
 }
 
 fn lay_out(turns: [Turn]) -> List<Stretch> {
-  claim result.size == turns.size + 2
-  claim every i, turn in turns { result[i + 1].turn == turn }
+  claim follows_turns(result, turns)
 
   straight = corner_radius - end_margin
   start_line = Checkpoint { center: Point { x: end_margin, y: 0 }, heading: :east }
   var stretches: List<Stretch> = [straight_from(start_line, straight)]
-  for turn in turns {
+  for done, turn in turns {
+    // The straight and the corners so far are as they'll be in the whole track.
+    invariant stretches.size == done + 1 and stretches[0].turn is none and is_unbroken(stretches)
+    invariant every i in 0..done { stretches[i + 1].turn == turns[i] }
+
     stretches.push(corner_from(stretches[stretches.size - 1].end, turn))
   }
 
@@ -71,6 +104,8 @@ fn straight_from(start: Checkpoint, length: Int) -> Stretch {
 }
 
 fn corner_from(start: Checkpoint, turn: Turn) -> Stretch {
+  claim result.start == start and result.turn == turn and bends_as_it_says(result)
+
   crease = start.center.moved(start.heading, corner_radius)
   heading = turned(start.heading, turn)
   Stretch { start, end: Checkpoint { center: crease.moved(heading, corner_radius), heading }, turn }
