@@ -3,6 +3,8 @@ import ./grid { Heading, Point, turned }
 import ./stretch { Checkpoint, Stretch, corner_radius, end_margin }
 import ./turns { Folds, Turn, most_folds }
 
+part proofs/track
+
 // A track can only be made by unfolding a shorter one, so every track is a dragon curve.
 pub type Track {
   pub readonly folds: Folds,
@@ -62,9 +64,42 @@ pub fn Track.unfolded(self) -> Track {
   claim result.folds == @folds + 1
   claim result.turns == @turns + [Turn.left] + @turns.reversed().map(turn => turn.swapped())
 
+  // The old half stays where it was, and its tip becomes the crease of the new turn. The new half
+  // is the old one, swung round that crease and driven backward.
+  spec middle = @turns.size + 1
+  claim every i in 0..middle { result.stretches[i] == @stretches[i] }
+  claim result.hinge() == @tip()
+  claim every i in 0..middle {
+    are_twins(@stretches[i].end, result.stretches[2 * middle - i].start, @tip())
+      and are_twins(@stretches[i].start, result.stretches[2 * middle - i].end, @tip())
+  }
+
   longer = turns.unfolded(@turns)
-  Track { folds: @folds + 1, stretches: lay_out(longer), turns: longer }
+  track = Track { folds: @folds + 1, stretches: lay_out(longer), turns: longer }
+  prove every i in 0..middle { track.stretches[i] == @stretches[i] } by {
+    old_half_stays(self, track, i)
+  }
+
+  prove every i in 0..middle {
+    are_twins(@stretches[i].end, track.stretches[2 * middle - i].start, @tip())
+      and are_twins(@stretches[i].start, track.stretches[2 * middle - i].end, @tip())
+  } by {
+    new_half_is_swung(self, track, @tip(), i)
+  }
+
+  track
 }
+
+// Whether `twin` is `original` after a quarter turn clockwise round `hinge`, and faces backward.
+spec fn are_twins(original: Checkpoint, twin: Checkpoint, hinge: Point) -> Bool {
+  twin.center.x - hinge.x == hinge.y - original.center.y
+    and twin.center.y - hinge.y == original.center.x - hinge.x
+    and twin.heading.dx == original.heading.dy
+    and twin.heading.dy == -original.heading.dx
+}
+
+// The crease in the middle, round which the track last opened.
+pub fn Track.hinge(self) -> Point { @stretches[@stretches.size / 2].crease() }
 
 // The far end of the paper, round which its copy will swing.
 pub fn Track.tip(self) -> Point {
