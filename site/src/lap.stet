@@ -1,7 +1,7 @@
 // One drive from the start of a track to its finish.
 import ./car { Car }
 import ./grid { Point }
-import ./progress { Progress, goes_through }
+import ./progress { Move, Progress, counted_moves, goes_through }
 import ./skids { Print, Trail }
 import ./stretch { Stretch, paper_width }
 import ./track { Track }
@@ -36,8 +36,21 @@ pub type Lap {
   pub readonly links: Int = 0,
   pub readonly restart_wait: F64 = 0.0,
   corner: CornerSoFar = CornerSoFar {},
+  // Every move that the car has been driven. Only proofs read this, and the page doesn't keep it.
+  pub readonly route: ProofOnly<List<Move>> = proof_only([]),
 }
   claim @progress.passed <= @track.stretches.size
+  // The count is of the checkpoints that the route has gone through, in order.
+  claim @progress.passed == counted_moves(@track.stretches, @route).size
+  // The route is the car's own. Being put back is the only way to move that isn't on it.
+  claim every method {
+    @route == old @route + [move_between(old @car, @car)]
+      or (@route == old @route
+        and (identical(@car, old @car) or identical(@car, Car.parked_at(old @stretch().start))))
+  }
+  claim every method {
+    identical(@track, old @track) and @progress.passed >= old @progress.passed
+  }
   // The mat takes no marks.
   claim every skid in @trail.skids {
     every print in skid.prints {
@@ -47,8 +60,13 @@ pub type Lap {
 
 data CornerSoFar { drifted: F64 = 0.0, has_left_paper: Bool = false }
 
+spec fn move_between(before: Car, after: Car) -> Move {
+  Move { from: Point.nearest(before.position), to: Point.nearest(after.position) }
+}
+
 pub fn Lap.new(take track: Track) -> Lap {
   claim result.progress.passed == 0 and identical(result.track, track)
+  claim result.route.is_empty() and identical(result.car, Car.parked_at(track.stretches[0].start))
   claim result.seconds == 0.0 and result.restart_wait == 0.0
 
   Lap { car: Car.parked_at(track.stretches[0].start), progress: Progress(), track }
@@ -100,7 +118,7 @@ pub fn Lap.step(edit self, steering: Turn?, seconds: F64) {
 
   // The count goes up by one if the car is driven through its next checkpoint. Nothing else changes
   // it, and in particular being put back doesn't.
-  claim identical(@track, old @track)
+  claim @route == if is_driven { old @route + [move_between(old @car, @car)] } else { old @route }
   claim if is_driven
       and goes_through(@track.stretches[before].end, from, Point.nearest(@car.position)) {
     @progress.passed == before + 1
@@ -156,8 +174,9 @@ fn Lap.drive(edit self, steering: Turn?, seconds: F64) {
 
   @leave_marks()
 
-  passed = @progress.passed
-  @progress.advance(@track.stretches, from, Point.nearest(@car.position))
+  (passed, to) = (@progress.passed, Point.nearest(@car.position))
+  @progress.advance(@track.stretches, from, to)
+  @route = proof_only(@route + [Move { from, to }])
   if @progress.passed > passed {
     if turn is not none { @score_corner() }
     @corner = CornerSoFar {}

@@ -52,22 +52,29 @@ spec fn is_between_posts(center: Int, from: Int, to: Int) -> Bool {
   center - 58 <= from <= center + 58 and center - 58 <= to <= center + 58
 }
 
-// Follows a whole route, and gives the number of the move at which each checkpoint was counted. The
-// game doesn't call this. It's here to prove that no route at all can skip a checkpoint.
-pub fn counted_moves(stretches: [Stretch], route: [Point]) -> (Progress, List<Int>) {
-  spec counted = result.1
-  claim counted.size == result.0.passed <= stretches.size
-  claim every i, move in counted {
-    1 <= move < route.size and goes_through(stretches[i].end, route[move - 1], route[move])
+// One straight move of the car.
+pub data Move { from: Point, to: Point }
+
+// The number of the move at which each checkpoint is counted, along a whole route. A Lap claims to
+// have passed just this many, so these claims hold of every lap that's played.
+pub spec fn counted_moves(stretches: [Stretch], route: [Move]) -> [Int] {
+  // None is skipped: each one was driven through, and after the one before it.
+  claim result.size <= stretches.size
+  claim every i, at in result {
+    0 <= at < route.size and goes_through(stretches[i].end, route[at].from, route[at].to)
   }
 
-  claim every i in 1..counted.size { counted[i - 1] < counted[i] }
+  claim every i in 1..result.size { result[i - 1] < result[i] }
 
-  var progress = Progress(), moves = List<Int>()
-  for move in 1..route.size {
-    progress.advance(stretches, route[move - 1], route[move])
-    if progress.passed > moves.size { moves.push(move) }
+  // None is overlooked: no move since the last that counted has gone through the next.
+  claim if stretches.get(result.size) is some(next) {
+    every at in (result.last() else -1) + 1..route.size {
+      not goes_through(next.end, route[at].from, route[at].to)
+    }
   }
 
-  (progress, moves)
+  move = route.last() else return []
+  earlier = counted_moves(stretches, route[..route.size - 1])
+  next = stretches.get(earlier.size) else return earlier
+  if goes_through(next.end, move.from, move.to) { earlier + [route.size - 1] } else { earlier }
 }

@@ -3,8 +3,13 @@ import ./track { Track }
 // How many checkpoints of the third track are counted along a route. That track's checkpoints begin
 // (100, 0), (200, -100), (100, -200), (0, -300), (-100, -400), (-200, -300), (-300, -200).
 fn passed_along(route: [(Int, Int)]) -> Int {
-  points = route.map(((x, y)) => Point { x, y })
-  counted_moves(Track(3).stretches, points).0.passed
+  passed_on(Track(3).stretches, route.map(((x, y)) => Point { x, y }))
+}
+
+fn passed_on(stretches: [Stretch], route: [Point]) -> Int {
+  var progress = Progress()
+  for i in 1..route.size { progress.advance(stretches, route[i - 1], route[i]) }
+  progress.passed
 }
 
 test "a checkpoint counts when it's crossed forward between its posts" {
@@ -34,5 +39,5 @@ test "a route along the center line passes every checkpoint" {
     }
   }
 
-  expect counted_moves(stretches, route).0.passed == 65
+  expect passed_on(stretches, route) == 65
 }
