@@ -51,6 +51,9 @@ pub type Lap {
   claim every method {
     identical(@track, old @track) and @progress.passed >= old @progress.passed
   }
+  // No corner is linked twice, or before it's been passed, and no chain outlives leaving the paper.
+  claim 0 <= @chain <= @links <= min(max(@progress.passed - 1, 0), @track.turns.size)
+  claim if @corner.has_left_paper { @chain == 0 }
   // The mat takes no marks.
   claim every skid in @trail.skids {
     every print in skid.prints {
@@ -60,6 +63,8 @@ pub type Lap {
 
 data CornerSoFar { drifted: F64 = 0.0, has_left_paper: Bool = false }
 
+fn CornerSoFar.is_linked(self) -> Bool { not @has_left_paper and @drifted >= least_drift }
+
 spec fn move_between(before: Car, after: Car) -> Move {
   Move { from: Point.nearest(before.position), to: Point.nearest(after.position) }
 }
@@ -68,6 +73,7 @@ pub fn Lap.new(take track: Track) -> Lap {
   claim result.progress.passed == 0 and identical(result.track, track)
   claim result.route.is_empty() and identical(result.car, Car.parked_at(track.stretches[0].start))
   claim result.seconds == 0.0 and result.restart_wait == 0.0
+  claim result.chain == 0 and result.links == 0 and identical(result.corner, CornerSoFar {})
 
   Lap { car: Car.parked_at(track.stretches[0].start), progress: Progress(), track }
 }
@@ -96,6 +102,12 @@ pub fn Lap.is_lost(self) -> Bool {
 
 // Each link adds to the speed, and adds less than the one before.
 pub fn top_speed(chain: Int) -> F64 { base_speed + chain_speed * F64(chain) / F64(chain + 14) }
+
+// Every link that a track has room for makes the car faster, and the mat is slower than no chain.
+pub proof fn links_add_speed(chain: Int) {
+  require 0 <= chain < 1023
+  claim mat_speed < top_speed(chain) < top_speed(chain + 1)
+}
 
 // The point on the center line that's `distance` ahead of the car.
 pub fn Lap.point_ahead(self, distance: F64) -> Vector {
@@ -145,6 +157,22 @@ pub fn Lap.step(edit self, steering: Turn?, seconds: F64) {
     identical(@seconds, old @seconds + seconds)
   }
 
+  // A corner is linked if at least 0.4 of it was drifted its own way, without leaving the paper.
+  // That lengthens the chain. Any other corner ends it, and so does leaving the paper.
+  claim if is_driven {
+    follows_chain_rule(old self, self, seconds)
+  } else {
+    @chain == old @chain and @links == old @links and identical(@corner, old @corner)
+  }
+
+  // The car is driven as the player steers. The chain sets its speed, but only on the paper.
+  claim Car.drive.calls.size == if is_driven { 1 } else { 0 }
+  claim before Car.drive(_, side, _, speed, time) {
+    side == steering
+      and identical(time, seconds)
+      and identical(speed, if old @is_on_paper() { top_speed(old @chain) } else { 105.0 })
+  }
+
   if @is_finished() { return }
   @seconds += seconds
   if @restart_wait > 0.0 {
@@ -156,6 +184,30 @@ pub fn Lap.step(edit self, steering: Turn?, seconds: F64) {
   } else {
     @drive(steering, seconds)
   }
+}
+
+// What one move of the car does to the links, the chain and the record of the corner that it's in.
+spec fn follows_chain_rule(before: Lap, after: Lap, seconds: F64) -> Bool {
+  stretch = before.stretch()
+  has_left_paper = before.corner.has_left_paper or not before.is_on_paper()
+  drifted = if after.car.drift() == stretch.turn {
+    before.corner.drifted + after.car.speed * seconds / stretch.length()
+  } else {
+    before.corner.drifted
+  }
+
+  is_past = after.progress.passed > before.progress.passed
+  ends_corner = is_past and stretch.turn is not none
+  is_linked = ends_corner and not has_left_paper and drifted >= 0.4
+  is_broken = has_left_paper or (ends_corner and not is_linked)
+  gained = if is_linked { 1 } else { 0 }
+
+  after.links == before.links + gained
+    and after.chain == (if is_broken { 0 } else { before.chain + gained })
+    and identical(
+      after.corner,
+      if is_past { CornerSoFar {} } else { CornerSoFar { drifted, has_left_paper } },
+    )
 }
 
 fn Lap.drive(edit self, steering: Turn?, seconds: F64) {
@@ -178,7 +230,10 @@ fn Lap.drive(edit self, steering: Turn?, seconds: F64) {
   @progress.advance(@track.stretches, from, to)
   @route = proof_only(@route + [Move { from, to }])
   if @progress.passed > passed {
-    if turn is not none { @score_corner() }
+    if turn is not none {
+      (@chain, @links) = if @corner.is_linked() { (@chain + 1, @links + 1) } else { (0, @links) }
+    }
+
     @corner = CornerSoFar {}
   }
 }
@@ -196,13 +251,4 @@ fn Lap.leave_marks(edit self) {
 // The tail hangs out in a drift, so a tire can be over the mat while the car is still on the paper.
 fn takes_print(stretch: Stretch, print: Print) -> Bool {
   stretch.covers(print.tire(:left)) and stretch.covers(print.tire(:right))
-}
-
-fn Lap.score_corner(edit self) {
-  if @corner.has_left_paper or @corner.drifted < least_drift {
-    @chain = 0
-  } else {
-    @chain += 1
-    @links += 1
-  }
 }

@@ -171,3 +171,50 @@ test "a corner that's hardly drifted ends the chain, even on the paper" {
   drive_to(edit lap, 4)
   expect lap.is_on_paper() and lap.chain == 0 and lap.links == 2
 }
+
+// Drives the third track to the middle of its third corner, which is a right, with a chain of two.
+fn halfway_round_a_right() -> Lap {
+  var lap = Lap(Track(3))
+  drive_to(edit lap, 3)
+  while lap.stretch().distance_along(lap.car.position) < 80.0 { lap.step(:right, tick) }
+  lap
+}
+
+test "a corner isn't linked if the car left the paper, even for a moment, but the next one is" {
+  var lap = halfway_round_a_right()
+  expect lap.chain == 2
+  position = lap.car.position
+  lap.car.position += Vector.toward(lap.car.course - 1.57) * 60.0
+  lap.step(:right, tick)
+  lap.car.position = position
+
+  drive_to(edit lap, 4)
+  expect lap.chain == 0 and lap.links == 2
+  drive_to(edit lap, 5)
+  expect lap.chain == 1 and lap.links == 3
+}
+
+test "a drift against a corner's turn doesn't count toward linking it" {
+  var lap = halfway_round_a_right()
+  while lap.car.drift() != :left { lap.step(:left, tick) }
+  drifted = lap.corner.drifted
+  hold(edit lap, :left, 0.1)
+  expect lap.progress.passed == 3 and lap.corner.drifted == drifted > 0.0
+}
+
+test "a car is on the paper up to 40 from the line, and lost past 92 or when it turns round" {
+  // The car starts on a straight that runs east along y = 0.
+  side = each(-1.0, 1.0)
+  var lap = Lap(Track(1))
+  for (aside, is_on_paper, is_lost) in [
+    (39.9, true, false), (40.1, false, false), (91.9, false, false), (92.1, false, true),
+  ] {
+    lap.car.position = Vector { x: 60.0, y: side * aside }
+    expect (lap.is_on_paper(), lap.is_lost()) == (is_on_paper, is_lost)
+  }
+
+  for (degrees, is_lost) in [(119.0, false), (121.0, true)] {
+    lap.car = Car { position: Vector { x: 60.0 }, course: (side * degrees).to_radians() }
+    expect lap.is_lost() == is_lost
+  }
+}
