@@ -46,8 +46,34 @@ pub type Game {
   claim if @phase is :revealing | :over { @lap.track.folds == @breed.laps }
   claim if @phase == :finished { @lap.track.folds < @breed.laps }
   claim @results.size == if @lap.is_finished() { @lap.track.folds } else { @lap.track.folds - 1 }
+  // Each lap has its own result, and the latest is just what that lap came to.
+  claim every i, row in @results { row.lap == i + 1 and 0 <= row.links <= row.turns }
+  claim if @lap.is_finished() { is_result_of(@results[@results.size - 1], @lap) }
+  claim every method { carries_on(old self, self) }
 
-pub fn Game.new(breed: Breed) -> Game { Game { breed, lap: Lap(Track(1)) } }
+spec fn is_result_of(row: LapResult, lap: Lap) -> Bool {
+  row.turns == lap.track.turns.size
+    and row.links == lap.links
+    and identical(row.seconds, lap.seconds)
+}
+
+// Nothing that has been won is taken back: no lap, no result, and within a lap, no checkpoint.
+spec fn carries_on(before: Game, after: Game) -> Bool {
+  after.breed == before.breed
+    and after.lap.track.folds >= before.lap.track.folds
+    and after.results.size >= before.results.size
+    and (every i, row in before.results { identical(after.results[i], row) })
+    and (if after.lap.track.folds == before.lap.track.folds {
+      identical(after.lap.track, before.lap.track)
+        and after.lap.progress.passed >= before.lap.progress.passed
+    })
+}
+
+pub fn Game.new(breed: Breed) -> Game {
+  claim result.breed == breed and result.phase == :ready and identical(result.lap, Lap(Track(1)))
+
+  Game { breed, lap: Lap(Track(1)) }
+}
 
 pub fn Game.lap_number(self) -> Int { @lap.track.folds }
 pub fn Game.is_last_lap(self) -> Bool { @lap_number() == @breed.laps }
@@ -71,8 +97,58 @@ pub fn Game.car(self) -> Car {
 }
 
 pub fn Game.advance(edit self, steering: Turn?, seconds: F64) {
-  steps = (seconds / longest_step).ceil().to_int_clamped(1, 1000)
-  for _ in 0..steps { @step(steering, seconds / F64(steps)) }
+  // It plays the time out in equal steps, with the player's steering, and does nothing else.
+  spec count = step_count(seconds)
+  claim identical(some(self), after_steps(old self, steering, seconds / F64(count), count))
+
+  steps = step_count(seconds)
+  for done in 0..steps {
+    invariant identical(some(self), after_steps(old self, steering, seconds / F64(steps), done))
+    invariant carries_on(old self, self)
+
+    @step(steering, seconds / F64(steps))
+  }
+}
+
+fn step_count(seconds: F64) -> Int {
+  claim 1 <= result <= 1000
+  claim if 0.0 <= seconds <= 8.0 { seconds / F64(result) <= 0.00834 }
+
+  (seconds / longest_step).ceil().to_int_clamped(1, 1000)
+}
+
+spec fn after_steps(game: Game, steering: Turn?, seconds: F64, count: Int) -> Game? {
+  if count <= 0 { return game }
+  after_step(try after_steps(game, steering, seconds, count - 1), steering, seconds)
+}
+
+// Only claims call this. To them, its result is none if the step panics.
+fn after_step(game: Game, steering: Turn?, seconds: F64) -> Game? {
+  var next = game
+  next.step(steering, seconds)
+  next
+}
+
+spec fn lap_after_step(lap: Lap, steering: Turn?, seconds: F64) -> Lap {
+  var next = lap
+  next.step(steering, seconds)
+  next
+}
+
+// The phase after a step that leaves `lap` as it is. `seconds` is how long the phase has lasted.
+spec fn next_phase(phase: Phase, seconds: F64, lap: Lap, breed: Breed) -> Phase {
+  match phase {
+    :ready if seconds >= 1.7 => :driving
+    :driving if lap.is_finished() => if lap.track.folds < breed.laps {
+      :finished
+    } else {
+      :revealing
+    }
+    :finished if seconds >= 1.2 => :unfolding
+    :unfolding if seconds >= 2.4 => :ready
+    :revealing if seconds >= 5.0 => :over
+    else => phase
+  }
 }
 
 pub fn Game.step(edit self, steering: Turn?, seconds: F64) {
@@ -87,6 +163,21 @@ pub fn Game.step(edit self, steering: Turn?, seconds: F64) {
           + [Turn.left]
           + before.track.turns.reversed().map(turn => turn.swapped()))
   claim @lap.progress.passed <= before.progress.passed + 1
+
+  // The phases come in order, each when the one before it is done.
+  spec waited = old @phase_seconds + seconds
+  claim @phase == next_phase(old @phase, waited, @lap, @breed)
+  claim identical(@phase_seconds, if @phase == old @phase { waited } else { 0.0 })
+
+  // While driving, the lap takes one step. Otherwise it stands still, until a new one begins.
+  spec unfolds = old @phase == :finished and waited >= 1.2
+  claim if old @phase == :driving {
+    identical(@lap, lap_after_step(before, steering, seconds))
+  } else if unfolds {
+    identical(@lap, Lap(before.track.unfolded()))
+  } else {
+    identical(@lap, before)
+  }
 
   @phase_seconds += seconds
   is_time_up = @phase.seconds is some(length) and @phase_seconds >= length

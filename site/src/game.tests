@@ -29,6 +29,18 @@ test "the clock counts only the time spent driving" {
   }
 }
 
+test "a run that misses its first corner pays for it in time and links, and in nothing else" {
+  var game = played_until(:hatchling, 1, :driving), driven = game.seconds()
+  while game.phase == :driving {
+    game.advance(if driven < 4.0 { none } else { game.lap.stretch().turn }, longest_step)
+    driven += longest_step
+  }
+
+  expect game.seconds().is_near(driven, 1e-6) and driven > 5.0
+  expect game.results.map(row => (row.lap, row.turns, row.links)) == [(1, 1, 0)]
+  expect game.lap.progress.passed == 3
+}
+
 test "the guide lies on the new half's paper, and leans the way that its corners turn" {
   for lap in 2..=6 {
     game = played_until(:hatchling, lap, :ready)
