@@ -2,7 +2,7 @@
 import fields
 import ./car { Car }
 import ./lap { Lap }
-import ./skids { Skid }
+import ./skids { Skid, is_copy }
 import ./track { Track }
 import ./turns { Folds, Turn }
 
@@ -49,6 +49,8 @@ pub type Game {
   // Each lap has its own result, and the latest is just what that lap came to.
   claim every i, row in @results { row.lap == i + 1 and 0 <= row.links <= row.turns }
   claim if @lap.is_finished() { is_result_of(@results[@results.size - 1], @lap) }
+  // The guide is the old marks, swung round the crease in the middle of the track.
+  claim is_copy(@guide, @old_marks, @lap.track.hinge().vector(), @lap.track.stretches.size)
   claim every method { carries_on(old self, self) }
 
 spec fn is_result_of(row: LapResult, lap: Lap) -> Bool {
@@ -71,6 +73,7 @@ spec fn carries_on(before: Game, after: Game) -> Bool {
 
 pub fn Game.new(breed: Breed) -> Game {
   claim result.breed == breed and result.phase == :ready and identical(result.lap, Lap(Track(1)))
+  claim result.old_marks.is_empty()
 
   Game { breed, lap: Lap(Track(1)) }
 }
@@ -178,6 +181,9 @@ pub fn Game.step(edit self, steering: Turn?, seconds: F64) {
   } else {
     identical(@lap, before)
   }
+
+  // The old marks are those of the lap just driven, and stay as they are until the next unfolding.
+  claim identical(@old_marks, if unfolds { before.trail.skids } else { old @old_marks })
 
   @phase_seconds += seconds
   is_time_up = @phase.seconds is some(length) and @phase_seconds >= length

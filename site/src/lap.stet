@@ -72,7 +72,7 @@ spec fn move_between(before: Car, after: Car) -> Move {
 pub fn Lap.new(take track: Track) -> Lap {
   claim result.progress.passed == 0 and identical(result.track, track)
   claim result.route.is_empty() and identical(result.car, Car.parked_at(track.stretches[0].start))
-  claim result.seconds == 0.0 and result.restart_wait == 0.0
+  claim result.seconds == 0.0 and result.restart_wait == 0.0 and result.trail.skids.is_empty()
   claim result.chain == 0 and result.links == 0 and identical(result.corner, CornerSoFar {})
 
   Lap { car: Car.parked_at(track.stretches[0].start), progress: Progress(), track }

@@ -59,11 +59,7 @@ pub fn Trail.lift(edit self) { @is_marking = false }
 // The marks as they lie on the new half of a track that has opened at `hinge`, and now has
 // `stretch_count` stretches. They come in the order that the car will meet them.
 pub fn carried(skids: [Skid], hinge: Vector, stretch_count: Int) -> List<Skid> {
-  claim result.size == skids.size
-  claim every i, skid in skids {
-    result[skids.size - 1 - i].side != skid.side
-      and result[skids.size - 1 - i].prints.size == skid.prints.size
-  }
+  claim is_copy(result, skids, hinge, stretch_count)
 
   skids.reversed().map(skid => Skid {
     side: skid.side.swapped(),
@@ -72,8 +68,31 @@ pub fn carried(skids: [Skid], hinge: Vector, stretch_count: Int) -> List<Skid> {
   })
 }
 
+// Whether `guide` has each of `marks`, last first, and with left and right swapped.
+pub spec fn is_copy(guide: [Skid], marks: [Skid], hinge: Vector, stretch_count: Int) -> Bool {
+  guide.size == marks.size and every i, skid in marks {
+    twin = guide[marks.size - 1 - i]
+    twin.side != skid.side
+      and twin.stretch == stretch_count - 1 - skid.stretch
+      and twin.prints.size == skid.prints.size
+      and every j, print in skid.prints {
+        is_swung(twin.prints[skid.prints.size - 1 - j], print, hinge)
+      }
+  }
+}
+
+// This is the quarter turn that a track's checkpoints are proved to make (`track.are_twins`).
+spec fn is_swung(twin: Print, original: Print, hinge: Vector) -> Bool {
+  identical(twin.position.x, hinge.x - (original.position.y - hinge.y))
+    and identical(twin.position.y, hinge.y + (original.position.x - hinge.x))
+    and identical(twin.angle, original.angle + pi / 2.0)
+}
+
 // The paper opens by a quarter turn clockwise.
 fn swung_round(print: Print, hinge: Vector) -> Print {
   arm = print.position - hinge
-  Print { position: hinge + Vector { x: -arm.y, y: arm.x }, angle: print.angle + pi / 2.0 }
+  Print {
+    position: Vector { x: hinge.x - arm.y, y: hinge.y + arm.x },
+    angle: print.angle + pi / 2.0,
+  }
 }
