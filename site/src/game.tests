@@ -1,3 +1,5 @@
+import ./surveyor
+
 const frame = 1.0 / 60.0
 
 pub fn played_until(breed: Breed, lap: Int, phase: Phase) -> Game {
@@ -54,6 +56,50 @@ test "the guide lies on the new half's paper, and leans the way that its corners
       }
     }
   }
+}
+
+// Drives the third lap with a slip every half second, each of which lasts up to half a second.
+fn expect_a_true_guide_after(slips: [(Turn?, u8)]) {
+  var game = played_until(:hatchling, 3, :driving)
+  for (steering, length) in slips {
+    for _ in 0..30 {
+      if game.phase == :driving { game.autoplay(frame) }
+    }
+
+    if game.phase == :driving { game.advance(steering, F64(length) / 500.0) }
+  }
+
+  while game.phase == :driving { game.autoplay(frame) }
+  marks = copy game.lap.trail.skids
+  while game.phase != :ready { game.autoplay(frame) }
+
+  // The fourth track's ninth stretch is the new turn.
+  turns = game.lap.track.turns
+  expect game.old_marks == marks and game.lap.trail.skids.is_empty()
+  expect surveyor.are_on_paper(game.old_marks, turns)
+  expect surveyor.are_on_paper(game.guide, turns, from: 8)
+
+  // A print on a stretch has its twin as far from the other end of the track.
+  originals = marks.flat_map(skid => skid.prints).reversed()
+  twins = game.guide.flat_map(skid => skid.prints)
+  expect twins.size == originals.size > 0
+  for i, twin in twins {
+    [stretch] = surveyor.stretches_at(originals[i].position, turns) else continue
+    expect surveyor.stretches_at(twin.position, turns) == [16 - stretch]
+  }
+}
+
+test "however a lap is driven, its guide is on the new half's paper, and is met in order" (
+  slips: List<(Turn?, u8)>,
+) {
+  expect_a_true_guide_after(slips)
+}
+
+test "a mark at the edge of the finish straight isn't carried onto the mat" {
+  expect_a_true_guide_after([
+    (none, 32), (:left, 77), (:left, 77), (none, 61), (none, 61), (:left, 77), (:left, 77),
+    (none, 63), (none, 0), (:left, 73),
+  ])
 }
 
 test "steering before the start does nothing" {

@@ -57,7 +57,7 @@ pub type Lap {
   // The mat takes no marks.
   claim every skid in @trail.skids {
     every print in skid.prints {
-      any stretch in @track.stretches { takes_print(stretch, print) }
+      any index in 0..@track.stretches.size { takes_print(@track, index, print) }
     }
   }
 
@@ -241,7 +241,7 @@ fn Lap.drive(edit self, steering: Turn?, seconds: F64) {
 // The mat takes no marks, so every mark is on paper that can carry it along.
 fn Lap.leave_marks(edit self) {
   print = Print { position: @car.rear(), angle: @car.nose() }
-  if @car.skid() is some(side) and takes_print(@stretch(), print) {
+  if @car.skid() is some(side) and takes_print(@track, @progress.passed, print) {
     @trail.mark(side, @progress.passed, print)
   } else {
     @trail.lift()
@@ -249,6 +249,6 @@ fn Lap.leave_marks(edit self) {
 }
 
 // The tail hangs out in a drift, so a tire can be over the mat while the car is still on the paper.
-fn takes_print(stretch: Stretch, print: Print) -> Bool {
-  stretch.covers(print.tire(:left)) and stretch.covers(print.tire(:right))
+fn takes_print(track: Track, index: Int, print: Print) -> Bool {
+  track.takes_mark(index, print.tire(:left)) and track.takes_mark(index, print.tire(:right))
 }

@@ -2,6 +2,7 @@
 import ./grid { Heading, Point, turned }
 import ./stretch { Checkpoint, Stretch, corner_radius, end_margin }
 import ./turns { Folds, Turn, most_folds }
+import ./vector { Vector }
 
 part proofs/track
 
@@ -105,6 +106,16 @@ pub fn Track.hinge(self) -> Point { @stretches[@stretches.size / 2].crease() }
 pub fn Track.tip(self) -> Point {
   finish = @stretches[@stretches.size - 1].end
   finish.center.moved(finish.heading, end_margin)
+}
+
+// Whether a mark from the stretch at `index` is on paper, and will be after the track unfolds.
+pub fn Track.takes_mark(self, index: Int, position: Vector) -> Bool {
+  stretch = @stretches[index]
+  if index < @stretches.size - 1 { return stretch.covers(position) }
+
+  // The finish straight is going to be rounded into a left. Its copy is on the same corner, which
+  // seen from the far end is a right. So only the paper that those two share will stay.
+  Turn.all.all(turn => corner_from(stretch.start, turn).covers(position))
 }
 
 // The stretches with the margins at both ends, which is all of the paper.

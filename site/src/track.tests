@@ -73,3 +73,24 @@ test "a stretch covers all of its own paper, and none of the mat" {
     }
   }
 }
+
+test "wherever a mark is taken, it and its copy are on the paper once the track has unfolded" {
+  track = Track(each(1, 2, 3))
+  (longer, tip) = (track.unfolded().turns, track.tip().vector())
+  var taken = List.filled(track.stretches.size, 0)
+  for x in -450..=300 by 7 {
+    for y in -500..=100 by 7 {
+      point = Vector { x: F64(x) + 0.25, y: F64(y) + 0.25 }
+      twin = Vector { x: tip.x - (point.y - tip.y), y: tip.y + (point.x - tip.x) }
+      for i in 0..taken.size {
+        if not track.takes_mark(i, point) { continue }
+        taken[i] += 1
+        expect not surveyor.stretches_at(point, track.turns).is_empty()
+        expect [point, twin].all(mark => not surveyor.stretches_at(mark, longer).is_empty())
+      }
+    }
+  }
+
+  // Even the finish straight has room for marks: over 5,000 square units, at 49 to a point.
+  expect taken.all(count => count > 102)
+}
