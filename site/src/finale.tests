@@ -1,5 +1,6 @@
-import test_tabs { BrowserTab, css, open_tab, role, wait }
-import ./driver { drive_until, start_run, text_of }
+import test_tabs { BoundingBox, BrowserTab, css, open_tab, role, wait }
+import ./driver { drive_until, hold, path_of, start_run, text_of }
+import ./turns { Turn }
 
 with test_tabs
 
@@ -93,4 +94,87 @@ test "records that can't be read are ignored" {
   tab.store(:local, "dragon-records", "scribble")
   tab.reload()
   expect tab.texts(css(".choice span:last-child")) == ["about 2 min", "about 6 min", "about 22 min"]
+}
+
+// Each question to Chromium is slow, so this works out a whole run's steering first, and then only
+// presses the keys. Each hold lasts for a number of frames.
+fn planned_holds() -> List<(Turn?, Int)> {
+  var game = Game(:hatchling), holds = List<(Turn?, Int)>()
+  while game.phase != :over {
+    turn = game.lap.stretch().turn
+    if holds.is_empty() or holds[holds.size - 1].0 != turn { holds.push((turn, 0)) }
+    holds[holds.size - 1].1 += 1
+    game.advance(turn, 0.1)
+  }
+
+  holds
+}
+
+// Plays a run in Chromium, in a small window since that's quicker to draw.
+fn finished_run_in_chromium() -> BrowserTab {
+  tab = open_tab("/")
+  tab.resize(480, 360)
+  tab.set_frame_rate(10)
+  for button in ["Mute", "Hatchling", "Start driving"] { tab.click(button) }
+
+  // The first frame only starts the clock, and each key then changes halfway between two frames.
+  wait(150ms)
+  for (turn, frames) in planned_holds() {
+    if turn is some(side) { hold(tab, side.name, 100ms * frames) } else { wait(100ms * frames) }
+  }
+
+  wait(1s)
+  tab.resize(1280, 800)
+  tab
+}
+
+fn shows_whole(box: BoundingBox, width: F64, height: F64) -> Bool {
+  0.0 < box.x and box.x + box.width < width and 0.0 < box.y and box.y + box.height < height
+}
+
+test "Look closer shows the same dragon, which can be zoomed, dragged and closed" {
+  set_time_limit(360s)
+  tab = finished_run_in_chromium()
+  (skids, totals) = (List.filled_by(6, i => skids_of(tab, i + 1)), tab.texts(css(".totals dd")))
+  (close_up, dragon) = (role(:dialog, "Your dragon"), css(".close-up .portrait"))
+  expect not tab.is_visible(close_up)
+
+  // It opens on the whole dragon, nearly as tall as the window.
+  tab.click("Look closer")
+  expect tab.is_visible(close_up)
+  for i, path in skids {
+    expect not path.is_empty() and path_of(tab, ".close-up g:nth-child({i + 1}) > .skids") == path
+  }
+
+  whole = tab.bounding_box(dragon)
+  expect shows_whole(whole, 1280.0, 800.0) and whole.height > 600.0
+
+  tab.click("Zoom in")
+  zoomed = tab.bounding_box(dragon)
+  expect zoomed.height.is_near(2.0 * whole.height, 1.0)
+
+  tab.point_at(close_up, 600.0, 300.0)
+  tab.pointer_down()
+  tab.point_at(close_up, 600.0, 400.0)
+  expect tab.bounding_box(dragon).y.is_near(zoomed.y + 100.0, 1.0)
+  tab.pointer_up()
+
+  tab.click("Show all")
+  expect tab.bounding_box(dragon) == whole
+  tab.scroll_by(dragon, 0.0, -300.0)
+  expect tab.bounding_box(dragon).height > 1.1 * whole.height
+
+  // Its button closes it, and it opens afresh, here on a phone.
+  tab.click("Close")
+  expect not tab.is_visible(close_up)
+  tab.resize(360, 700)
+  tab.click("Look closer")
+  expect shows_whole(tab.bounding_box(dragon), 360.0, 700.0)
+
+  // Escape closes it too, where in a run it would pause.
+  tab.press("escape")
+  expect not tab.is_visible(close_up) and tab.is_focused("Look closer")
+  expect tab.texts(css(".totals dd")) == totals
+  tab.click("Look closer")
+  expect tab.is_visible(close_up)
 }
