@@ -26,6 +26,10 @@ pub table turned(heading: Heading, turn: Turn) -> Heading {
 pub fn Heading.vector(self) -> Vector { Vector { x: F64(@dx), y: F64(@dy) } }
 
 pub fn Point.nearest(position: Vector) -> Point {
+  // The claims about checkpoints see the car through this. No track is nearly this large.
+  claim if position.x.abs() <= 1e6 { (F64(result.x) - position.x).abs() <= 0.500001 }
+  claim if position.y.abs() <= 1e6 { (F64(result.y) - position.y).abs() <= 0.500001 }
+
   Point { x: position.x.round().to_int_clamped(), y: position.y.round().to_int_clamped() }
 }
 

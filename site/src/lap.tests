@@ -145,6 +145,17 @@ test "no mark is drawn across the jump when a car is put back" {
   }
 }
 
+test "nor is one drawn when a car is put back in the middle of a drift on the paper" {
+  var lap = halfway_round_a_right()
+  lap.car.course += 3.0
+  lap.step(:right, tick)
+  expect lap.restart_wait > 0.0
+
+  marks = copy lap.trail.skids
+  lap.trail.mark(:right, 3, Print { position: lap.car.rear(), angle: 0.0 })
+  expect lap.trail.skids.size == marks.size + 1 and lap.trail.skids[..marks.size] == marks
+}
+
 test "the mat takes no marks, even from a tail that hangs over the paper's edge" {
   lap = driven_by_hand(5, each(0.06, 0.1, 0.2), lag: each(-0.1, 0.05, 0.2))
   expect lap.is_finished() and lap.trail.skids.size >= 16

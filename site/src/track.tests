@@ -1,3 +1,4 @@
+import ./progress { post_distance }
 import ./stretch { paper_width }
 import ./surveyor
 import ./vector { Vector }
@@ -33,11 +34,31 @@ test "the new half is the old half, swung round its tip and driven backward" {
   }
 }
 
+// A stretch's paper and posts are all within 200 of where it starts.
+fn are_near(stretch: Stretch, other: Stretch) -> Bool {
+  (stretch.start.center.vector() - other.start.center.vector()).length() < 500.0
+}
+
+test "a checkpoint can't be driven through from any paper but that on its own two sides" {
+  stretches = Track(most_folds).stretches
+  for i, stretch in stretches {
+    across = turned(stretch.end.heading, :left)
+    for j, other in stretches {
+      if j == i or j == i + 1 or not are_near(stretch, other) { continue }
+      for aside in -post_distance..=post_distance by 4 {
+        expect other.distance_from(stretch.end.center.moved(across, aside).vector()) > 40.0
+      }
+    }
+  }
+}
+
 test "the paper nearly touches itself, but never does" {
-  stretches = Track(6).stretches
+  // Every other track is the start of this one.
+  stretches = Track(most_folds).stretches
   var narrowest = F64.infinity()
   for i, stretch in stretches {
     for other in stretches[min(i + 2, stretches.size)..] {
+      if not are_near(stretch, other) { continue }
       for tenth in 0..=10 {
         point = other.point_at(other.length() * F64(tenth) / 10.0)
         narrowest = min(narrowest, stretch.distance_from(point) - F64(paper_width))
@@ -56,6 +77,19 @@ test "a position is measured against the nearest point of a stretch" {
   expect corner.distance_from(crease).is_near(41.42, 0.01)
   expect corner.distance_from(Vector { x: 70.0, y: 40.0 }).is_near(50.0, 0.01)
   expect corner.distance_from(Vector { x: 200.0, y: -160.0 }).is_near(60.0, 0.01)
+}
+
+test "the distance from a stretch is the least to any point along it" (x: i8, y: i8) {
+  // The fourth track has both kinds of turn, and stretches that set off in every direction.
+  for stretch in Track(4).stretches {
+    position = stretch.crease().vector() + Vector { x: F64(x), y: F64(y) } * 2.0
+    distances = List.filled_by(
+      201,
+      i => (position - stretch.point_at(stretch.length() * F64(i) / 200.0)).length(),
+    )
+    least = distances.min() else panic("there are 201")
+    expect least - 0.4 <= stretch.distance_from(position) <= least + 1e-6
+  }
 }
 
 test "a stretch covers all of its own paper, and none of the mat" {
