@@ -5,11 +5,17 @@ import widgets/shortcuts
 import ./controls
 import ./dashboard { Dashboard }
 import ./finale { Finale }
+import ./game { Game }
 import ./pads { Pads }
 import ./play
+import ./records
 import ./scene { Scene }
 import ./sound
 import ./title { Title }
+
+// The game steers for itself only on the title screen, whose frames never enter a best time.
+claim never uses Game.autoplay except [play.play_demo, Game.demo]
+claim never uses records.enter except [play.play_frames]
 
 type Command = pause | mute
 

@@ -1,5 +1,5 @@
 import test_tabs { becomes_true, css, open_tab, role, wait }
-import ./driver { drive_to_banner, hold, path_of, start_run, text_of, transform_of }
+import ./driver { drive_to_banner, hold, numbers, path_of, start_run, text_of, transform_of }
 
 with test_tabs
 
@@ -15,6 +15,7 @@ test "holding left finishes the first lap, and the track then swings out a copy 
   expect tab.count(css(".new-half .guide .right")) == 1
   expect path_of(tab, ".new-half .strip") == "M100 -200A100 100 0 0 1 0 -300L0 -400"
   first_lap_marks = path_of(tab, ".fresh path")
+  swinging_guide = path_of(tab, ".new-half .guide path")
   wait(2300ms)
   expect transform_of(tab, ".new-half") == "rotate(0.00 200 -200)"
 
@@ -26,6 +27,16 @@ test "holding left finishes the first lap, and the track then swings out a copy 
     == "M0 0L100 0A100 100 0 0 0 200 -100A100 100 0 0 0 100 -200A100 100 0 0 1 0 -300L0 -400"
   expect transform_of(tab, ".car") == "translate(30 0) rotate(0.0)"
   expect transform_of(tab, ".finish-line") == "translate(0 -370) rotate(-90.0)"
+
+  // Each tire's line is drawn backward, after a quarter turn round (200, -200).
+  expect path_of(tab, ".guide path") == swinging_guide
+  (marks, guide) = (numbers(first_lap_marks), numbers(swinging_guide))
+  expected = marks.chunks(marks.size / 2)
+    .list()
+    .flat_map(line => line.chunks(2).map(point => [-point[1], point[0] - 400.0]).reversed())
+    .flat_map(point => point)
+  expect guide.size == expected.size > 40
+  for i, number in guide { expect number.is_near(expected[i], 0.11) }
 }
 
 test "the title screen plays by itself, and Enter starts a run from the first lap" {
@@ -68,6 +79,37 @@ test "pausing again while the game is resuming keeps it paused" {
   for _ in 0..3 { tab.press("p") }
   wait(5s)
   expect tab.is_visible("Keep driving") and tab.texts(role(:timer)) == ["0:00.0"]
+}
+
+test "P pauses, and P again goes on" {
+  tab = start_run()
+  tab.press("p")
+  expect tab.is_visible("Keep driving")
+  tab.press("p")
+  wait(3s)
+  expect not tab.is_visible("Keep driving") and tab.texts(role(:timer)) != ["0:00.0"]
+}
+
+test "on a screen that stalls, the game slows down" {
+  tab = start_run()
+  wait(2s)
+  tab.set_frame_rate(1)
+  wait(5s)
+
+  // The clock stood at 0.3, and no frame counts for more than a tenth of a second.
+  expect tab.texts(role(:timer)) == ["0:00.7"]
+}
+
+test "a browser's shortcut, such as Alt with an arrow, doesn't steer" {
+  tab = start_run()
+  modifier = each("alt", "control", "meta")
+  tab.key_down(modifier)
+  tab.key_down("left")
+  expect tab.count(css(".pads .held")) == 0
+
+  for key in ["left", modifier] { tab.key_up(key) }
+  tab.key_down("left")
+  expect tab.count(css(".pads .held")) == 1
 }
 
 test "a key that's let go during a pause isn't stuck down" {

@@ -38,6 +38,9 @@ test "the third lap's turns are spelled out as it unfolds, and then called in or
   expect pace_notes(tab) == "left right right finish" and text_of(tab, ".chain strong") == "×4"
   expect ["value", "max"].map(name => tab.attribute(role(:progressbar), name) else "") == ["5", "9"]
   expect transform_of(tab, ".gate") == "translate(-200 -300) rotate(90.0)"
+
+  // The posts are drawn where they count.
+  expect [2, 3].map(i => tab.attribute(css(".gate :nth-child({i})"), "cy") else "") == ["-58", "58"]
 }
 
 test "a long list of turns is cut down to the seven on each side of the new one" {

@@ -51,3 +51,13 @@ pub fn text_of(tab: BrowserTab, selector: Str) -> Text { tab.texts(css(selector)
 pub fn drive_to_banner(tab: BrowserTab, words: Str) {
   drive_until(tab, () => text_of(tab, ".banner").contains(words))
 }
+
+// The numbers in a path or a viewBox.
+pub fn numbers(text: Text?) -> List<F64> {
+  (text else "")
+    .replace("M", " ")
+    .replace("L", " ")
+    .words()
+    .list()
+    .filter_map(word => word.to_float())
+}

@@ -1,5 +1,5 @@
 import test_tabs { BoundingBox, BrowserTab, css, open_tab, role, wait }
-import ./driver { drive_until, hold, path_of, start_run, text_of }
+import ./driver { drive_until, hold, numbers, path_of, start_run, text_of }
 import ./turns { Turn }
 
 with test_tabs
@@ -16,16 +16,6 @@ fn tenths(time: Str) -> Int {
 
 fn skids_of(tab: BrowserTab, lap: Int) -> Text {
   tab.attribute(css(".portrait g:nth-child({lap}) .skids"), "d") else panic("it has no path")
-}
-
-// The numbers in a path or a viewBox.
-fn numbers(text: Text?) -> List<F64> {
-  (text else "")
-    .replace("M", " ")
-    .replace("L", " ")
-    .words()
-    .list()
-    .filter_map(word => word.to_float())
 }
 
 test "the last lap ends on the whole dragon in skids, with a row for each lap" {
