@@ -77,6 +77,8 @@ pub fn Track.unfolded(self) -> Track {
 
   longer = turns.unfolded(@turns)
   track = Track { folds: @folds + 1, stretches: lay_out(longer), turns: longer }
+
+  // Each half has an induction of its own, one from the start line and one from the hinge.
   prove every i in 0..middle { track.stretches[i] == @stretches[i] } by {
     old_half_stays(self, track, i)
   }

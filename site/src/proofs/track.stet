@@ -5,11 +5,7 @@ proof fn old_half_stays(track: Track, longer: Track, i: Int) {
   require longer.folds == track.folds + 1, 0 <= i <= track.turns.size
   claim longer.stretches[i] == track.stretches[i]
 
-  if i > 0 {
-    old_half_stays(track, longer, i - 1)
-    prove longer.turns[i - 1] == track.turns[i - 1]
-    prove bends_as_it_says(track.stretches[i]) and bends_as_it_says(longer.stretches[i])
-  }
+  if i > 0 { old_half_stays(track, longer, i - 1) }
 }
 
 // This works outward from the hinge, a pair of stretches at a time.
@@ -35,10 +31,6 @@ proof fn new_half_is_swung(track: Track, longer: Track, hinge: Point, i: Int) {
     new_half_is_swung(track, longer, hinge, i + 1)
   }
 
-  prove are_twins(original.end, twin.start, hinge)
-  prove bends_as_it_says(original) and bends_as_it_says(twin)
-  if i > 0 {
-    prove longer.turns[2 * n + 1 - i] != track.turns[i - 1]
-    prove original.turn == track.turns[i - 1] and twin.turn == longer.turns[2 * n + 1 - i]
-  }
+  // A corner and its twin turn opposite ways.
+  if i > 0 { prove longer.turns[2 * n + 1 - i] != track.turns[i - 1] }
 }
