@@ -87,6 +87,9 @@ pub fn Lap.is_finished(self) -> Bool {
 
 // The stretch that's being driven, or the last one once the lap is over.
 pub fn Lap.stretch(self) -> Stretch {
+  // It goes by the count alone, and never by what the car is near.
+  claim if not @is_finished() { result == @track.stretches[@progress.passed] }
+
   @track.stretches[min(@progress.passed, @track.stretches.size - 1)]
 }
 
