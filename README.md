@@ -24,35 +24,61 @@ or hold either half of the screen. **P** or **Esc** pauses, and **M** mutes.
   round, is put back at its last checkpoint while the clock runs.
 - A run is 6, 8 or 10 laps, and lap *n* has 2ⁿ − 1 turns. Each lap begins at the same start line.
 - The guide is the last lap's marks only. The mat takes no marks, so mistakes leave gaps in the dragon.
+  A mark needs both rear tires on the paper, so even a linked corner can have a gap where the tail hung
+  out. The edges of the finish straight take none either, since unfolding rounds them off.
 - At the end you can zoom into the dragon, or save it as an SVG file.
 - The browser keeps your best time for each size. It doesn't keep a run that's under way.
 
 ## The rules that it keeps
 
 **Each track's turns are the previous list, one new turn, and that list reversed with left and right
-swapped.** This is proved for every track, and so is that it has one corner for each turn, in order.
-The new turn is always a left. It's also proved that a run's track changes only after a finish, and
-then by one unfolding. Where the corners lie on the table is only tested, though for every track in the
-game.
+swapped.** This is proved for every track. The new turn is always a left. It's proved too that the
+checkpoints lie where the turns put them: each stretch starts where the last ended, and bends the way that
+its turn says. On unfolding, the old half's checkpoints stay put, and the new half's are the same ones
+swung round the tip and met backward. The curve between two checkpoints is only tested, and so is that the
+paper never touches itself, both on the largest track.
 
-**Cutting across never skips a checkpoint.** It's proved that the count of checkpoints goes up by one
-when the car is driven forward between the posts of the next one, and that nothing else in a lap changes
-it, including being put back. So along any route, each checkpoint that's counted was driven through, in
-order. It's proved too that a lap isn't finished, and has no result, until all have been counted. The
-car's position is rounded to a whole unit for this, where the paper is 72 wide.
+**Cutting across never skips a checkpoint.** It's proved of every lap that its count is the number of
+checkpoints that the car's route has gone through, in order, forward and between the posts. None is
+skipped and none is overlooked. The route has every move that the car makes, apart from being put back,
+which counts for nothing. The car's position is rounded to a whole unit for this, where the paper is 72
+wide. It's proved too that a lap isn't finished, and has no result, until all have been counted.
 
 **Where the track nearly touches itself, progress stays with the stretch being driven.** The same
-proof covers this, since progress is that count. It's also proved that a lost car goes back to the start
-of its own stretch. Deciding when a car is lost, and that another stretch's paper is as slow as the mat,
-are only tested.
+proof covers this, since progress is that count. It's also proved that a lost car is parked at the start
+of its own stretch. How it's parked, deciding when a car is lost, that another stretch's paper counts as
+mat, and that no other paper runs between a checkpoint's posts are only tested.
 
-Of the guide, it's proved that the copy has the same number of skids, in reverse order and with their
-sides swapped. That they land on the new half's paper is only tested.
+**A run goes on as it should.** It's proved that `Game.advance`, which the page calls for each frame,
+plays that time out in short, equal steps with the steering that it's given, and does nothing else. The
+phases come in order, and the lap moves only while it's being driven. The track changes only after a
+finish, and then by one unfolding. No lap, result or checkpoint is taken back, and each result has its own
+lap's turns, links and time. That the page passes on the right keys and the right time is only tested. The
+compiler checks that only the title screen uses the game's self-driving, and that it enters no best time.
 
-The handling, the chain, the clock, the camera, the controls, the records and all that's drawn are only
-tested. Page tests play six-lap runs by the keys, and read back the figures and the drawing. The zoom
-under "Look closer" was only tried by hand. A test drives a lap with the sound on, but nobody has
-listened to it.
+**The clock runs while a car is put back.** It's proved that every step adds to a lap's time until the
+finish, and that a car that's put back stands still until its 0.9 seconds have run down. Adding the laps
+up, and writing the time, are only tested.
+
+**Linking drifts keeps up speed.** It's proved that a corner is linked just when the car drifted at least
+0.4 of it, the corner's own way, and didn't leave the paper. A link adds one to the chain, any other corner
+or leaving the paper ends it, and each lap starts from none. There are never more links than corners
+passed. The car's top speed is proved to rise with each link, and to be lowest on the mat. What counts as a
+drift or as on the paper, and how the car gets up to that speed, are only tested.
+
+**The guide is the last lap's marks, reversed.** It's proved that a run's guide is the copy of the lap
+just driven. The skids and their prints are in reverse order with their sides swapped, and each print is
+swung a quarter turn round the same crease as the track. That they then lie on the new half's paper is
+only tested, with generated driving.
+
+**The mat takes no marks.** It's proved that both tires of every print passed the track's test for paper.
+That test is itself only tested, against a plain model of where the paper lies, and so is that a drift on
+the paper does leave a mark.
+
+The proofs are about calls that return, so they don't rule out a panic. The handling, the camera, the
+controls, the records and all that's drawn are only tested. Page tests play six-lap runs by the keys, and
+read back the figures and the drawing. One does so in Chromium, and then zooms, drags and closes "Look
+closer". Pinching there isn't tested. A test drives a lap with the sound on, but nobody has listened to it.
 
 ## The code
 
@@ -64,6 +90,8 @@ It's all in site/src.
 | Working out what to show and play | `camera`, `outlines`, `portrait`, `keepsake`, `wording`, `tune` |
 | State | `play`, `controls`, `records`, `sound` |
 | Views | `app`, `title`, `scene`, `scenery`, `dashboard`, `pads`, `finale` |
+| Lemmas | `proofs/track` |
+| Helpers for tests | `driver`, which plays the page, and `surveyor`, the plain model of the paper |
 
 Of Stet's parts it uses the look, icons, dialog, shortcuts, data_table and zoomable. Steering doesn't go
 through shortcuts, which reports presses and not how long a key is held. The camera during a run doesn't
