@@ -123,6 +123,15 @@ test "a key that's let go during a pause isn't stuck down" {
   expect transform_of(tab, ".car") != "translate(30 0) rotate(0.0)"
 }
 
+test "a key that's held through a pause goes on steering, and its corner is linked" {
+  tab = start_run()
+  wait(2300ms)
+  tab.key_down("left")
+  wait(300ms)
+  for _ in 0..2 { tab.press("p") }
+  expect becomes_true(3s, () => tab.is_visible("1 of 1 turn linked"))
+}
+
 test "switching to another tab pauses the run" {
   tab = start_run()
   tab.hide()
