@@ -17,6 +17,11 @@ pub fn hold(tab: BrowserTab, key: Str, time: Duration) {
   tab.key_up(key)
 }
 
+// The side that the page shows the car being steered to, if any.
+pub fn lit_pad(tab: BrowserTab) -> Text {
+  ["left", "right"].filter(side => tab.count(css(".pads .held.{side}")) == 1).join("")
+}
+
 pub fn path_of(tab: BrowserTab, selector: Str) -> Text {
   tab.attribute(css(selector), "d") else panic("it has no path")
 }

@@ -1,13 +1,9 @@
-import test_tabs { BrowserTab, becomes_true, css, wait }
-import ./driver { start_run }
+import test_tabs { becomes_true, css, wait }
+import ./driver { lit_pad, start_run }
 
 with test_tabs
 
 const pads = css(".pads")
-
-fn lit_pad(tab: BrowserTab) -> Text {
-  ["left", "right"].filter(side => tab.count(css(".pads .held.{side}")) == 1).join("")
-}
 
 test "a finger on the left half takes the car round the first corner" {
   set_time_limit(120s)
