@@ -31,7 +31,7 @@ fn press_key(event: KeyEvent) {
   match @listener.press(event, commands) {
     some(:pause) => play.pause()
     some(:mute) => sound.toggle()
-    none => if play.can_pause { controls.press_key(event) }
+    none => controls.press_key(event, play.can_pause)
   }
 }
 
@@ -40,7 +40,7 @@ view Page() {
     class="dark"
     class.night={play.run.is_ending()}
     on.keydown={press_key(event)}
-    on.keyup={controls.release(event.code)}
+    on.keyup={controls.release_key(event)}
   >
     if play.mode == :title {
       <div class="stage beside-panel"><Scene game={play.run} shot={play.shot}/></div>
@@ -87,7 +87,10 @@ view PauseMenu() {
     class="pause"
     aria-label="Paused"
     on.close={play.resume()}
-    on.keydown={if event.key == "p" and not event.repeat { play.resume() }}
+    on.keydown={
+      if event.key == "p" and not event.repeat { play.resume() }
+      controls.press_key(event, play.can_pause)
+    }
   >
     <h2>"Paused"</h2>
     <p>"Steer with the arrow keys, with A and D, or by holding either side of the screen."</p>

@@ -1,5 +1,7 @@
 import test_tabs { becomes_true, css, open_tab, role, wait }
-import ./driver { drive_to_banner, hold, numbers, path_of, start_run, text_of, transform_of }
+import ./driver {
+  drive_to_banner, hold, lit_pad, numbers, path_of, start_run, text_of, transform_of,
+}
 
 with test_tabs
 
@@ -132,12 +134,15 @@ test "a key that's held through a pause goes on steering, and its corner is link
   expect becomes_true(3s, () => tab.is_visible("1 of 1 turn linked"))
 }
 
-test "switching to another tab pauses the run" {
+test "switching to another tab pauses the run, and lets go of the keys" {
   tab = start_run()
+  tab.key_down("left")
   tab.hide()
   wait(5s)
   tab.show()
   expect tab.is_visible("Keep driving")
+  tab.click("Keep driving")
+  expect tab.is_visible(css(".pads")) and lit_pad(tab) == ""
 }
 
 test "with two keys down the newer one steers, and the older one takes over again" {

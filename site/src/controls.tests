@@ -37,3 +37,9 @@ test "the newest key that's down steers, on whichever screen it was pressed" (st
     if tab.count(css(".pads")) == 1 { expect lit_pad(tab) == (down.last()?.side else "") }
   }
 }
+
+test "on the title screen, the arrows still choose a size" {
+  tab = open_tab("/")
+  tab.press_in("Dragon", "right")
+  expect tab.is_checked("Elder")
+}

@@ -38,3 +38,14 @@ test "the mouse steers only while its button is down" {
   tab.pointer_up()
   expect lit_pad(tab) == ""
 }
+
+test "a finger that's lifted during a pause isn't stuck down" {
+  tab = start_run()
+  tab.set_frame_rate(4)
+  tab.finger_down(pads, 300.0, 400.0)
+  expect lit_pad(tab) == "left"
+  tab.press("p")
+  tab.finger_up()
+  tab.press("p")
+  expect tab.is_visible(pads) and lit_pad(tab) == ""
+}

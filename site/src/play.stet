@@ -22,13 +22,15 @@ pub fn start(breed: Breed) {
   @run = Game(breed)
   @focus = camera.followed(@focus, @run, 0.0)
   @mode = :playing
-  controls.release_all()
+  controls.release_pointers()
 }
 
 pub fn pause() {
   if not @can_pause { return }
   @mode = :paused
-  controls.release_all()
+
+  // The pads go away, and so won't hear a finger being lifted.
+  controls.release_pointers()
 }
 
 pub fn resume() { @mode = :resuming }
