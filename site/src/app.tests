@@ -92,6 +92,22 @@ test "P pauses, and P again goes on" {
   expect not tab.is_visible("Keep driving") and tab.texts(role(:timer)) != ["0:00.0"]
 }
 
+test "holding Escape a moment too long doesn't undo the pause" {
+  tab = start_run()
+  tab.key_down("escape")
+  tab.key_repeat("escape")
+  tab.key_up("escape")
+  wait(5s)
+  expect tab.is_visible("Keep driving") and tab.texts(role(:timer)) == ["0:00.0"]
+}
+
+test "Control with P, which prints, doesn't end a pause" {
+  tab = start_run()
+  tab.press("p")
+  tab.press("ctrl+p")
+  expect tab.is_visible("Keep driving")
+}
+
 test "on a screen that stalls, the game slows down" {
   tab = start_run()
   wait(2s)
