@@ -1,5 +1,5 @@
-import test_tabs { css, open_tab }
-import ./driver { lit_pad }
+import test_tabs { BrowserTab, css, open_tab, wait }
+import ./driver { lit_pad, start_run }
 
 with test_tabs
 
@@ -42,4 +42,44 @@ test "on the title screen, the arrows still choose a size" {
   tab = open_tab("/")
   tab.press_in("Dragon", "right")
   expect tab.is_checked("Elder")
+}
+
+data Switches { is_paused: Bool, is_muted: Bool }
+
+fn switches(tab: BrowserTab) -> Switches {
+  Switches {
+    is_paused: tab.count(css(".pause")) == 1,
+    is_muted: tab.attribute(css("[aria-label=Mute]"), "aria-pressed") == "true",
+  }
+}
+
+test "a shortcut flips its own switch once for each press, paused or not, however long it's held" {
+  set_time_limit(120s)
+  tab = start_run()
+  tab.set_frame_rate(4)
+  var expected = Switches { is_paused: false, is_muted: true }
+
+  // Each key comes both in and out of a pause, and Escape comes just after resuming too.
+  for key in ["m", "p", "m", "p", "escape", "escape"] {
+    for modifier in ["ctrl", "alt", "meta"] {
+      if key != "escape" { tab.press("{modifier}+{key}") }
+    }
+
+    expect switches(tab) == expected
+    if key == "m" {
+      expected.is_muted = not expected.is_muted
+    } else {
+      expected.is_paused = not expected.is_paused
+    }
+
+    tab.key_down(key)
+    for _ in 0..3 {
+      expect switches(tab) == expected
+      tab.key_repeat(key)
+    }
+
+    tab.key_up(key)
+    wait(250ms)
+    expect switches(tab) == expected
+  }
 }
