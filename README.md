@@ -15,8 +15,8 @@ tried only in Chromium.
 ## Playing
 
 The car has no pedals. Hold **←** or **A** through blue corners, and **→** or **D** through red ones,
-or hold either half of the screen. **P** or **Esc** pauses, and **M** mutes. A key that's down goes on
-steering after a pause, but a finger or the mouse has to be pressed again.
+or hold either half of the screen. **P** or **Esc** pauses and resumes, and **M** mutes. A key that's down
+goes on steering after a pause, but a finger or the mouse has to be pressed again.
 
 - A corner that you drift without leaving the paper is *linked*, and a chain of links makes the car
   faster. Any other corner ends the chain, and so does leaving the paper. Each lap starts a new one.

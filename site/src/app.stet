@@ -28,10 +28,13 @@ const commands = [
 var listener = shortcuts.Listener()
 
 fn press_key(event: KeyEvent) {
-  match @listener.press(event, commands) {
-    some(:pause) => play.pause()
-    some(:mute) => sound.toggle()
-    none => controls.press_key(event, play.can_pause)
+  command = @listener.press(event, commands) else return controls.press_key(event, play.can_pause)
+
+  // Each command flips a switch, which a key's repeats would flip back.
+  if event.repeat { return }
+  match command {
+    :pause => if play.mode == :paused { play.resume() } else { play.pause() }
+    :mute => sound.toggle()
   }
 }
 
@@ -82,15 +85,13 @@ view Run() {
   }
 }
 
+// A dialog keeps its key presses from the page, so this one has to hear them itself.
 view PauseMenu() {
   <dialog.Dialog
     class="pause"
     aria-label="Paused"
     on.close={play.resume()}
-    on.keydown={
-      if event.key == "p" and not event.repeat { play.resume() }
-      controls.press_key(event, play.can_pause)
-    }
+    on.keydown={press_key(event)}
   >
     <h2>"Paused"</h2>
     <p>"Steer with the arrow keys, with A and D, or by holding either side of the screen."</p>
