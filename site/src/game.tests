@@ -102,6 +102,15 @@ test "a mark at the edge of the finish straight isn't carried onto the mat" {
   ])
 }
 
+test "the car stays where it slid to when the results come up" {
+  var game = played_until(:hatchling, 6, :revealing)
+  game.advance(none, 4.0)
+  stopped = game.car()
+  while game.phase != :over { game.advance(none, frame) }
+  expect (game.car().position - stopped.position).length() < 0.01
+  expect game.car().nose().is_near(stopped.nose(), 0.01)
+}
+
 test "steering before the start does nothing" {
   var game = Game(:dragon)
   game.advance(:right, 1.5)
