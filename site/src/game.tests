@@ -1,4 +1,5 @@
 import ./surveyor
+import ./vector { wrapped }
 
 const frame = 1.0 / 60.0
 
@@ -109,6 +110,32 @@ test "the car stays where it slid to when the results come up" {
   while game.phase != :over { game.advance(none, frame) }
   expect (game.car().position - stopped.position).length() < 0.01
   expect game.car().nose().is_near(stopped.nose(), 0.01)
+}
+
+// The slips come round again and again, with half a second of good driving after each. They stop
+// after 100 seconds, so that every run ends.
+test "the car that's seen never jumps, unless it's put back or a lap begins" (
+  slips: List<(Turn?, u8)>,
+) {
+  plan = slips.flat_map(
+    ((steering, length)) => List.filled(Int(length) / 8, some(steering)) + List.filled(30, none)
+  )
+  var game = Game(:hatchling), frames = 0
+  while game.phase != :over {
+    (before, lap) = (game.car(), game.lap_number())
+    if not plan.is_empty() and plan[frames % plan.size] is some(steering) and frames < 6000 {
+      game.advance(steering, frame)
+    } else {
+      game.autoplay(frame)
+    }
+
+    frames += 1
+    if game.lap_number() != lap or game.lap.restart_wait > 0.85 { continue }
+
+    // No chain takes the car past 345 units a second, and no flick past 15 radians.
+    expect (game.car().position - before.position).length() < 345.0 * frame
+    expect wrapped(game.car().nose() - before.nose()).abs() < 15.0 * frame
+  }
 }
 
 test "steering before the start does nothing" {
