@@ -94,9 +94,13 @@ pub fn Game.phase_share(self) -> F64 {
   @phase.seconds.map(length => min(@phase_seconds / length, 1.0)) else 1.0
 }
 
-// The car as it's seen, which slides on for a moment after the finish.
+// The car as it's seen, which slides on for a moment after the finish, and has stopped by the end.
 pub fn Game.car(self) -> Car {
-  if @lap.is_finished() { @lap.car.coasted(@phase_seconds) } else { @lap.car }
+  match @phase {
+    :unfolding | :ready | :driving => @lap.car
+    :finished | :revealing => @lap.car.coasted(@phase_seconds)
+    :over => @lap.car.coasted(F64.infinity())
+  }
 }
 
 pub fn Game.advance(edit self, steering: Turn?, seconds: F64) {
