@@ -35,3 +35,36 @@ test "changing sides early doesn't carry one lap's color round the next lap's co
   )
   expect colored_by.map(layer => layer.lap) == [6]
 }
+
+// Each straight piece of a path, as the text of its two ends.
+fn lines_of(path: Str) -> List<(Text, Text)> {
+  var lines = List<(Text, Text)>()
+  for part in path.split('M') {
+    points = part.split('L').list()
+    for i in 1..points.size { lines.push((points[i - 1], points[i])) }
+  }
+
+  lines
+}
+
+test "however a lap is driven, each mark is drawn once, in the color of the paper that it's on" (
+  lag_ms: i8,
+  error_ms: u8,
+) {
+  lap = driven_by_hand(5, F64(error_ms) / 1000.0, lag: F64(lag_ms) / 1000.0)
+  found = layers(lap.track, lap.trail.skids)
+  drawn = found.flat_map(layer => lines_of(layer.skids))
+  expect drawn.sorted() == lap.trail.skids.flat_map(skid => lines_of(tire_lines(skid))).sorted()
+
+  // These are where each lap's part starts, and where the last ends.
+  firsts = [0, 2, 4, 8, 16, 33]
+  joins = firsts[1..5].map(first => lap.track.stretches[first].start.center.vector())
+  for i, layer in found {
+    for point in points_of(layer.skids) {
+      // The tires trail the car, so the color may change a little to either side of a checkpoint.
+      if joins.any(join => (point - join).length() < 45.0) { continue }
+      under = surveyor.stretches_at(point, lap.track.turns)
+      expect under.all(stretch => firsts[i] <= stretch < firsts[i + 1])
+    }
+  }
+}
