@@ -51,7 +51,7 @@ test "the guide lies on the new half's paper, and leans the way that its corners
     new_half = stretches[stretches.size / 2..]
     expect game.guide.size == game.old_marks.size > 0
     for skid in game.guide {
-      expect stretches[skid.stretch].turn == skid.side
+      expect stretches[skid.prints[skid.prints.size - 1].stretch].turn == skid.side
       for print in skid.prints {
         expect new_half.any(stretch => stretch.distance_from(print.position) < 36.0)
       }

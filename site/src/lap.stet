@@ -54,10 +54,10 @@ pub type Lap {
   // No corner is linked twice, or before it's been passed, and no chain outlives leaving the paper.
   claim 0 <= @chain <= @links <= min(max(@progress.passed - 1, 0), @track.turns.size)
   claim if @corner.has_left_paper { @chain == 0 }
-  // The mat takes no marks.
+  // The mat takes no marks: each is on the paper of its own stretch, which the car has reached.
   claim every skid in @trail.skids {
     every print in skid.prints {
-      any index in 0..@track.stretches.size { takes_print(@track, index, print) }
+      0 <= print.stretch <= @progress.passed and takes_print(@track, print)
     }
   }
 
@@ -243,15 +243,16 @@ fn Lap.drive(edit self, steering: Turn?, seconds: F64) {
 
 // The mat takes no marks, so every mark is on paper that can carry it along.
 fn Lap.leave_marks(edit self) {
-  print = Print { position: @car.rear(), angle: @car.nose() }
-  if @car.skid() is some(side) and takes_print(@track, @progress.passed, print) {
-    @trail.mark(side, @progress.passed, print)
+  print = Print { position: @car.rear(), angle: @car.nose(), stretch: @progress.passed }
+  if @car.skid() is some(side) and takes_print(@track, print) {
+    @trail.mark(side, print)
   } else {
     @trail.lift()
   }
 }
 
 // The tail hangs out in a drift, so a tire can be over the mat while the car is still on the paper.
-fn takes_print(track: Track, index: Int, print: Print) -> Bool {
-  track.takes_mark(index, print.tire(:left)) and track.takes_mark(index, print.tire(:right))
+fn takes_print(track: Track, print: Print) -> Bool {
+  track.takes_mark(print.stretch, print.tire(:left))
+    and track.takes_mark(print.stretch, print.tire(:right))
 }

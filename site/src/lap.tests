@@ -132,7 +132,7 @@ test "the clock stops at the finish" {
 test "a clean lap leaves one unbroken mark, with a skid for each run of turns to one side" {
   // The third track's turns are LLRLLRR.
   skids = driven_by_hand(3, 0.0).trail.skids
-  expect skids.map(skid => (skid.side, skid.stretch))
+  expect skids.map(skid => (skid.side, skid.prints[0].stretch))
     == [(:left, 1), (:right, 3), (:left, 4), (:right, 6)]
   for i in 1..skids.size { expect skids[i].prints.first() == skids[i - 1].prints.last() }
 }
@@ -152,7 +152,7 @@ test "nor is one drawn when a car is put back in the middle of a drift on the pa
   expect lap.restart_wait > 0.0
 
   marks = copy lap.trail.skids
-  lap.trail.mark(:right, 3, Print { position: lap.car.rear(), angle: 0.0 })
+  lap.trail.mark(:right, Print { position: lap.car.rear(), angle: 0.0, stretch: 3 })
   expect lap.trail.skids.size == marks.size + 1 and lap.trail.skids[..marks.size] == marks
 }
 

@@ -21,9 +21,9 @@ test "each sheet begins where the one before it ends" {
 }
 
 test "a skid is drawn as a line for each tire" {
-  prints = [0.0, 10.0].map(x => skids.Print { position: Vector { x, y: 5.0 }, angle: 0.0 })
-  expect tire_lines(Skid { side: :left, stretch: 1, prints: prints[..] })
-    == "M0 -3L10 -3M0 13L10 13"
+  prints =
+    [0.0, 10.0].map(x => skids.Print { position: Vector { x, y: 5.0 }, angle: 0.0, stretch: 1 })
+  expect tire_lines(Skid { side: :left, prints: prints[..] }) == "M0 -3L10 -3M0 13L10 13"
 }
 
 test "the hinge opens from a flat fold to the rounded corner" {

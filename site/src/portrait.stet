@@ -22,7 +22,7 @@ fn layer(track: Track, skids: [Skid], lap: Int) -> Layer {
     lap,
     color: color(track.folds - lap),
     paper: center_line(track.stretches[from..to]),
-    skids: skids.filter(skid => from <= skid.stretch < to).map(tire_lines).join(""),
+    skids: skids.filter_map(skid => skid.part_on(from, to)).map(tire_lines).join(""),
   }
 }
 

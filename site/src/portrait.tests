@@ -7,8 +7,7 @@ import ./vector { Vector }
 fn dot_on(stretch: Int) -> Skid {
   Skid {
     side: :left,
-    stretch,
-    prints: [Print { position: Vector { x: F64(stretch) }, angle: 0.0 }],
+    prints: [Print { position: Vector { x: F64(stretch) }, angle: 0.0, stretch }],
   }
 }
 

@@ -9,25 +9,34 @@ const print_spacing = 9.0
 
 const half_axle = 8.0
 
-// Where the middle of the rear axle was, and which way the car pointed.
-pub data Print { position: Vector, angle: F64 }
+// Where the middle of the rear axle was, which way the car pointed, and the index of the stretch
+// that it was driving.
+pub data Print { position: Vector, angle: F64, stretch: Int }
 
 // Where one of the rear tires was.
 pub fn Print.tire(self, side: Turn) -> Vector {
   @position + Vector.toward(@angle + pi / 2.0) * (sign(side) * half_axle)
 }
 
-// One unbroken drift to one side. `stretch` is the index of the stretch on which it began.
-pub data Skid { side: Turn, stretch: Int, prints: List<Print> }
+// One unbroken drift to one side, which may run through several stretches.
+pub data Skid { side: Turn, prints: List<Print> }
+
+// The part of a skid that's on the stretches from `from` until `to`, if any is. It runs on to the
+// next print, so that the parts join up.
+pub fn Skid.part_on(self, from: Int, to: Int) -> Skid? {
+  first = try @prints.find_where(print => from <= print.stretch < to)
+  last = @prints.find_where(print => print.stretch >= to) else (@prints.size - 1)
+  Skid { side: @side, prints: @prints[first..=last] }
+}
 
 // The marks of one lap, in the order that they were made.
 pub type Trail { pub readonly skids: List<Skid> = [], is_marking: Bool = false }
 
 pub fn Trail.new() -> Trail { Trail {} }
 
-pub fn Trail.mark(edit self, side: Turn, stretch: Int, print: Print) {
+pub fn Trail.mark(edit self, side: Turn, print: Print) {
   if not @is_marking {
-    @skids.push(Skid { side, stretch, prints: [print] })
+    @skids.push(Skid { side, prints: [print] })
     @is_marking = true
     return
   }
@@ -39,7 +48,7 @@ pub fn Trail.mark(edit self, side: Turn, stretch: Int, print: Print) {
 
   // A flick to the other side starts a new skid where the last one ends, and so leaves no gap.
   skid.prints.push(print)
-  if skid.side != side { @skids.push(Skid { side, stretch, prints: [print] }) }
+  if skid.side != side { @skids.push(Skid { side, prints: [print] }) }
 }
 
 // The last few prints that were made, each with a number that it keeps.
@@ -63,8 +72,7 @@ pub fn carried(skids: [Skid], hinge: Vector, stretch_count: Int) -> List<Skid> {
 
   skids.reversed().map(skid => Skid {
     side: skid.side.swapped(),
-    stretch: stretch_count - 1 - skid.stretch,
-    prints: skid.prints.reversed().map(print => swung_round(print, hinge)),
+    prints: skid.prints.reversed().map(print => swung_round(print, hinge, stretch_count)),
   })
 }
 
@@ -73,10 +81,10 @@ pub spec fn is_copy(guide: [Skid], marks: [Skid], hinge: Vector, stretch_count: 
   guide.size == marks.size and every i, skid in marks {
     twin = guide[marks.size - 1 - i]
     twin.side != skid.side
-      and twin.stretch == stretch_count - 1 - skid.stretch
       and twin.prints.size == skid.prints.size
       and every j, print in skid.prints {
-        is_swung(twin.prints[skid.prints.size - 1 - j], print, hinge)
+        copied = twin.prints[skid.prints.size - 1 - j]
+        is_swung(copied, print, hinge) and copied.stretch == stretch_count - 1 - print.stretch
       }
   }
 }
@@ -89,10 +97,11 @@ spec fn is_swung(twin: Print, original: Print, hinge: Vector) -> Bool {
 }
 
 // The paper opens by a quarter turn clockwise.
-fn swung_round(print: Print, hinge: Vector) -> Print {
+fn swung_round(print: Print, hinge: Vector, stretch_count: Int) -> Print {
   arm = print.position - hinge
   Print {
     position: Vector { x: hinge.x - arm.y, y: hinge.y + arm.x },
     angle: print.angle + pi / 2.0,
+    stretch: stretch_count - 1 - print.stretch,
   }
 }
