@@ -57,7 +57,9 @@ pub type Lap {
   // The mat takes no marks: each is on the paper of its own stretch, which the car has reached.
   claim every skid in @trail.skids {
     every print in skid.prints {
-      0 <= print.stretch <= @progress.passed and takes_print(@track, print)
+      0 <= print.stretch <= @progress.passed
+        and @track.takes_mark(print.stretch, print.tire(:left))
+        and @track.takes_mark(print.stretch, print.tire(:right))
     }
   }
 
