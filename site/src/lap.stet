@@ -2,7 +2,7 @@
 import ./car { Car }
 import ./grid { Point }
 import ./progress { Move, Progress, counted_moves, goes_through }
-import ./skids { Print, Trail }
+import ./skids { Print, Trail, keeps_marks }
 import ./stretch { Stretch, paper_width }
 import ./track { Track }
 import ./turns { Turn }
@@ -54,6 +54,8 @@ pub type Lap {
   // No corner is linked twice, or before it's been passed, and no chain outlives leaving the paper.
   claim 0 <= @chain <= @links <= min(max(@progress.passed - 1, 0), @track.turns.size)
   claim if @corner.has_left_paper { @chain == 0 }
+  // No mark is rubbed out, even when the car is put back.
+  claim every method { keeps_marks(old @trail.skids, @trail.skids) }
   // The mat takes no marks: each is on the paper of its own stretch, which the car has reached.
   claim every skid in @trail.skids {
     every print in skid.prints {

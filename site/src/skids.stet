@@ -65,6 +65,15 @@ pub fn Trail.newest(self, count: Size) -> List<(Int, Print)> {
 
 pub fn Trail.lift(edit self) { @is_marking = false }
 
+// Whether every skid and print of `before` is still in its place in `after`.
+pub spec fn keeps_marks(before: [Skid], after: [Skid]) -> Bool {
+  after.size >= before.size and every i, skid in before {
+    after[i].side == skid.side
+      and after[i].prints.size >= skid.prints.size
+      and every j, print in skid.prints { identical(after[i].prints[j], print) }
+  }
+}
+
 // The marks as they lie on the new half of a track that has opened at `hinge`, and now has
 // `stretch_count` stretches. They come in the order that the car will meet them.
 pub fn carried(skids: [Skid], hinge: Vector, stretch_count: Int) -> List<Skid> {
