@@ -33,7 +33,10 @@ pub fn pause() {
   controls.release_pointers()
 }
 
-pub fn resume() { @mode = :resuming }
+// On the title screen, this would otherwise hand the player a run that the game had driven.
+pub fn resume() {
+  if @mode == :paused { @mode = :resuming }
+}
 
 pub fn leave() {
   @run = Game.demo()
