@@ -122,7 +122,7 @@ fn shows_whole(box: BoundingBox, width: F64, height: F64) -> Bool {
   0.0 < box.x and box.x + box.width < width and 0.0 < box.y and box.y + box.height < height
 }
 
-test "Look closer shows the same dragon, which can be zoomed, dragged and closed" {
+test "Look closer shows the same dragon, which can be zoomed, dragged, pinched and closed" {
   set_time_limit(360s)
   tab = finished_run_in_chromium()
   (skids, totals) = (List.filled_by(6, i => skids_of(tab, i + 1)), tab.texts(css(".totals dd")))
@@ -160,6 +160,20 @@ test "Look closer shows the same dragon, which can be zoomed, dragged and closed
   tab.resize(360, 700)
   tab.click("Look closer")
   expect shows_whole(tab.bounding_box(dragon), 360.0, 700.0)
+
+  // Two fingers that end up twice as far apart double it.
+  small = tab.bounding_box(dragon)
+  tab.finger_down(close_up, 140.0, 350.0)
+  tab.finger_down(close_up, 220.0, 350.0, finger: 2)
+  tab.finger_move(close_up, 300.0, 350.0, finger: 2)
+  for finger in [1, 2] { tab.finger_up(finger: finger) }
+  expect tab.bounding_box(dragon).height.is_near(2.0 * small.height, 1.0)
+
+  // From the keyboard, 0 shows it all again, and + zooms in.
+  tab.press("0")
+  expect tab.bounding_box(dragon) == small
+  tab.press("+")
+  expect tab.bounding_box(dragon).height > 1.1 * small.height
 
   // Escape closes it too, where in a run it would pause.
   tab.press("escape")
