@@ -12,6 +12,19 @@ tried only in Chromium.
     stet prove          # proves the claims
     stet release        # writes the site to site/dist
 
+## Questions for the owner
+
+The spec doesn't settle these.
+
+- **Should a run be kept?** Reloading, closing the tab or going back ends it without a warning, and the
+  largest takes about 20 minutes. The page could ask first, or save the run after each lap.
+- **Should a finished dragon be kept?** Unless it's been saved as a file, "Drive again" and "Menu" throw it
+  away without asking. The page could ask, or keep the latest one.
+- **Should the mat take marks?** It doesn't, so the "entire dragon drawn in skids" has a gap at each mistake,
+  with only a ghost of the paper under it. Marks on the mat would fill those, but couldn't unfold with it.
+- **Should letter keys go by place or by name?** A and D go by place, so on a French keyboard they're Q and
+  D. P and M go by name, so they do nothing on a Russian one. The arrows and Esc work on all.
+
 ## Playing
 
 The car has no pedals. Hold **←** or **A** through blue corners, and **→** or **D** through red ones,
@@ -27,7 +40,8 @@ goes on steering after a pause, but a finger or the mouse has to be pressed agai
 - The guide is the last lap's marks only. The mat takes no marks, so mistakes leave gaps in the dragon.
   A mark needs both rear tires on the paper, so even a linked corner can have a gap where the tail hung
   out. The edges of the finish straight take none either, since unfolding rounds them off.
-- At the end you can zoom into the dragon, or save it as an SVG file.
+- At the end each part of the dragon has the color of the lap that added it. You can zoom into it, or save
+  it as an SVG file.
 - The browser keeps your best time for each size. It doesn't keep a run that's under way.
 
 ## The rules that it keeps
@@ -56,6 +70,7 @@ phases come in order, and the lap moves only while it's being driven. The track 
 finish, and then by one unfolding. No lap, result or checkpoint is taken back, and each result has its own
 lap's turns, links and time. That the page passes on the right keys and the right time is only tested. The
 compiler checks that only the title screen uses the game's self-driving, and that it enters no best time.
+It isn't proved that the player is never handed the title screen's run.
 
 **The clock runs while a car is put back.** It's proved that every step adds to a lap's time until the
 finish, and that a car that's put back stands still until its 0.9 seconds have run down. Adding the laps
@@ -72,14 +87,14 @@ just driven. The skids and their prints are in reverse order with their sides sw
 swung a quarter turn round the same crease as the track. That they then lie on the new half's paper is
 only tested, with generated driving.
 
-**The mat takes no marks.** It's proved that both tires of every print passed the track's test for paper.
-That test is itself only tested, against a plain model of where the paper lies, and so is that a drift on
-the paper does leave a mark.
+**The mat takes no marks.** It's proved that both tires of every print passed the track's test for paper,
+and that no mark is rubbed out during a lap. The test for paper is itself only tested, against a plain
+model of where the paper lies, and so is that a drift on the paper does leave a mark.
 
 The proofs are about calls that return, so they don't rule out a panic. The handling, the camera, the
 controls, the records and all that's drawn are only tested. Page tests play six-lap runs by the keys, and
-read back the figures and the drawing. One does so in Chromium, and then zooms, drags and closes "Look
-closer". Pinching there isn't tested. A test drives a lap with the sound on, but nobody has listened to it.
+read back the figures and the drawing. One does so in Chromium, and then zooms, drags, pinches and closes
+"Look closer". A test drives a lap with the sound on, but nobody has listened to it.
 
 ## The code
 
