@@ -12,24 +12,14 @@ tried only in Chromium.
     stet prove          # proves the claims
     stet release        # writes the site to site/dist
 
-## Questions for the owner
-
-The spec doesn't settle these.
-
-- **Should a run be kept?** Reloading, closing the tab or going back ends it without a warning, and the
-  largest takes about 20 minutes. The page could ask first, or save the run after each lap.
-- **Should a finished dragon be kept?** Unless it's been saved as a file, "Drive again" and "Menu" throw it
-  away without asking. The page could ask, or keep the latest one.
-- **Should the mat take marks?** It doesn't, so the "entire dragon drawn in skids" has a gap at each mistake,
-  with only a ghost of the paper under it. Marks on the mat would fill those, but couldn't unfold with it.
-- **Should letter keys go by place or by name?** A and D go by place, so on a French keyboard they're Q and
-  D. P and M go by name, so they do nothing on a Russian one. The arrows and Esc work on all.
-
 ## Playing
 
 The car has no pedals. Hold **←** or **A** through blue corners, and **→** or **D** through red ones,
 or hold either half of the screen. **P** or **Esc** pauses and resumes, and **M** mutes. A key that's down
 goes on steering after a pause, but a finger or the mouse has to be pressed again.
+
+A and D go by place, so on a French keyboard they're Q and D. P and M go by name, with or without Caps Lock,
+so they do nothing on a Russian one. The arrows and Esc work on all.
 
 - A corner that you drift without leaving the paper is *linked*, and a chain of links makes the car
   faster. Any other corner ends the chain, and so does leaving the paper. Each lap starts a new one.
@@ -43,6 +33,12 @@ goes on steering after a pause, but a finger or the mouse has to be pressed agai
 - At the end each part of the dragon has the color of the lap that added it. You can zoom into it, or save
   it as an SVG file.
 - The browser keeps your best time for each size. It doesn't keep a run that's under way.
+- From the start of a run until its results come up, the browser asks before a reload, closing the tab or
+  going back. If you stay, the run is paused where it was. The final pull-back can't be paused, so it goes
+  on. Some phone browsers never ask, and there the run is lost.
+- Once you've finished a run, "Your last dragon" on the title screen brings back its results, just as they
+  were. Only finishing another run, of any size, replaces it, and looking at it enters no best time. It lasts
+  until the page is closed or reloaded, and nothing asks before that, so save one that you want to keep.
 
 ## The rules that it keeps
 
