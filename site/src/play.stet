@@ -1,4 +1,5 @@
 // The run that's being played, and the frames that move it on.
+import router
 import ./camera
 import ./controls
 import ./game { Breed, Game }
@@ -50,11 +51,17 @@ task finish_resuming {
   @mode = :playing
 }
 
-// Looking away pauses the run. It lets go of the keys too, since one that's let go in another
-// window is never reported.
+task ask_before_leaving {
+  run while @mode != :title and @run.phase != :over
+
+  await router.ask_before_leaving("Leave this run?")
+}
+
+// Looking away pauses the run, and so does the browser's question before the page is left. It lets
+// go of the keys too, since one that's let go in another window is never reported.
 task pause_on_blur {
   loop {
-    await Window.wait_for(["blur", "visibilitychange"])
+    await Window.wait_for(["blur", "visibilitychange", "beforeunload"])
     controls.release_all()
     pause()
   }

@@ -1,0 +1,124 @@
+import test_tabs { BrowserTab, css, open_tab, wait }
+import ./driver { drive_to_banner, drive_until, lit_pad, path_of, start_run, text_of, transform_of }
+
+with test_tabs
+
+// Reloads the page, and returns whether the browser asked first. A test's tab always agrees to go.
+fn reload_asks(tab: BrowserTab) -> Bool {
+  asked = tab.browser_messages().size
+  tab.reload()
+  tab.browser_messages()[asked..] == ["Leave site?"]
+}
+
+// This event is all that a page hears when the browser asks, and the player stays.
+fn ask_and_stay(tab: BrowserTab) {
+  frontmost = if tab.count(css(".pause")) == 1 { ".pause" } else { "main" }
+  tab.fire_event(css(frontmost), "beforeunload")
+}
+
+// The lap, the checkpoints, the clock and the chain, and then the car or the half that's unfolding,
+// and the marks.
+fn standing(tab: BrowserTab) -> List<Text> {
+  marks = List.filled_by(tab.count(css(".fresh path")), i => {
+    path_of(tab, ".fresh path:nth-of-type({i + 1})")
+  })
+
+  [text_of(tab, ".dashboard"), transform_of(tab, ".car, .new-half")] + marks
+}
+
+fn is_pulling_back(tab: BrowserTab) -> Bool { tab.count(css(".stage.sliding")) == 1 }
+
+test "the title screen doesn't ask before a reload, even after a run is given up" {
+  expect not reload_asks(open_tab("/", browser: "new"))
+
+  tab = start_run()
+  tab.press("p")
+  tab.click("Give up this run")
+  expect not reload_asks(tab)
+}
+
+type Point = ready | driving | paused | resuming | finished | unfolding
+
+fn run_at(point: Point) -> BrowserTab {
+  tab = start_run()
+  tab.set_frame_rate(20)
+  match point {
+    :ready => {}
+    :driving => wait(2s)
+    :paused => tab.press("p")
+    :resuming => for _ in 0..2 { tab.press("p") }
+    :finished => drive_to_banner(tab, "Lap 1 in")
+    :unfolding => drive_to_banner(tab, "new turn")
+  }
+
+  tab
+}
+
+test "staying at any point of a run leaves it paused where it was, and a reload asks again" {
+  set_time_limit(120s)
+  tab = run_at(each(Point.all))
+  before = standing(tab)
+  ask_and_stay(tab)
+  wait(5s)
+  expect tab.is_visible("Keep driving") and standing(tab) == before
+  expect reload_asks(tab)
+}
+
+test "a reload asks at any point of a run, paused or not" {
+  set_time_limit(120s)
+  expect reload_asks(run_at(each(Point.all)))
+}
+
+test "going back from a run asks too" {
+  tab = open_tab("/?before")
+  tab.visit("/")
+  for button in ["Mute", "Start driving"] { tab.click(button) }
+  tab.back()
+  expect tab.browser_messages() == ["Leave site?"]
+}
+
+test "a key that's let go while the browser asks isn't stuck down" {
+  tab = start_run()
+  tab.key_down("left")
+  expect lit_pad(tab) == "left"
+  ask_and_stay(tab)
+  tab.click("Keep driving")
+  expect tab.is_visible(css(".pads")) and lit_pad(tab) == ""
+}
+
+test "a run goes on to its finish after staying in lap 4, and its results don't ask" {
+  set_time_limit(360s)
+  tab = start_run("Hatchling")
+  tab.set_frame_rate(20)
+  drive_until(tab, () => text_of(tab, ".checkpoint-count") == "8 of 17 checkpoints")
+  before = standing(tab)
+  expect text_of(tab, "h1") == "Lap 4 of 6" and text_of(tab, ".chain strong") == "×7"
+  expect before.size > 2
+  for _ in 0..2 {
+    ask_and_stay(tab)
+    wait(5s)
+    expect tab.is_visible("Keep driving") and standing(tab) == before
+  }
+
+  tab.click("Keep driving")
+  drive_until(tab, () => is_pulling_back(tab))
+
+  // The pull-back can't be paused, so it goes on.
+  ask_and_stay(tab)
+  expect is_pulling_back(tab) and not tab.is_visible("Keep driving")
+  wait(5500ms)
+  [time, links] = tab.texts(css(".totals dd")) else panic("there should be two totals")
+  expect links == "120 of 120"
+
+  expect not reload_asks(tab)
+  expect tab.is_visible("best {time}")
+}
+
+test "a reload still asks in the last moment of the pull-back" {
+  set_time_limit(360s)
+  tab = start_run("Hatchling")
+  tab.set_frame_rate(20)
+  drive_until(tab, () => is_pulling_back(tab))
+  wait(4800ms)
+  expect is_pulling_back(tab) and reload_asks(tab)
+}
