@@ -26,7 +26,9 @@ body { background: var(--mat); }
 
 main { position: fixed; inset: 0; overflow: hidden; background: var(--mat); color: var(--paper); }
 
-main.night { background: var(--night); transition: background 4s; }
+/* Night falls during the pull-back, but results that are brought back have it at once. */
+main.night { background: var(--night); }
+main.night:not(:has(.finale)) { transition: background 4s; }
 
 .stage { position: absolute; inset: 0; }
 .stage.sliding { transition: inset 4s ease-in-out; }
@@ -48,7 +50,6 @@ main.night { background: var(--night); transition: background 4s; }
 }
 
 .panel > *, .panel h1 { margin: 0; }
-.panel form .primary { width: 100%; }
 .panel .primary, .pause .primary { min-height: 46px; font-size: 1.05rem; font-weight: 700; }
 .stage.beside-panel { left: var(--panel-width); }
 

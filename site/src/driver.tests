@@ -1,5 +1,7 @@
 // Helpers for page tests, which play the game as a person would.
 import test_tabs { BrowserTab, css, open_tab, wait }
+import ./game { Game }
+import ./turns { Turn }
 
 // Opens the page and starts a run. Sound would move the test to Chromium, which is far slower.
 pub fn start_run(breed: Str = "Dragon") -> BrowserTab {
@@ -49,6 +51,33 @@ pub fn drive_until(tab: BrowserTab, is_done: fn() -> Bool) {
   }
 
   if held is some(key) { tab.key_up(key) }
+}
+
+// Each question to a page is slow, so this works out a whole run's steering first. Each hold lasts
+// for a number of frames.
+fn planned_holds(idle_frames: Int) -> List<(Turn?, Int)> {
+  var game = Game(:hatchling), holds: List<(Turn?, Int)> = [(none, idle_frames)]
+  for _ in 0..idle_frames { game.advance(none, 0.1) }
+  while game.phase != :over {
+    turn = game.lap.stretch().turn
+    if holds[holds.size - 1].0 != turn { holds.push((turn, 0)) }
+    holds[holds.size - 1].1 += 1
+    game.advance(turn, 0.1)
+  }
+
+  holds
+}
+
+// Drives a Hatchling that has just been started, at ten frames a second, to its results. It doesn't
+// steer for the first `idle_frames`, so 40 or more make it miss a corner and take longer.
+pub fn drive_hatchling_by_plan(tab: BrowserTab, idle_frames: Int = 0) {
+  // The first frame only starts the clock, and each key then changes halfway between two frames.
+  wait(150ms)
+  for (turn, frames) in planned_holds(idle_frames) {
+    if turn is some(side) { hold(tab, side.name, 100ms * frames) } else { wait(100ms * frames) }
+  }
+
+  wait(1050ms)
 }
 
 pub fn text_of(tab: BrowserTab, selector: Str) -> Text { tab.texts(css(selector)).join(" | ") }

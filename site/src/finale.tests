@@ -1,6 +1,5 @@
 import test_tabs { BoundingBox, BrowserTab, css, open_tab, role, wait }
-import ./driver { drive_until, hold, numbers, path_of, start_run, text_of }
-import ./turns { Turn }
+import ./driver { drive_hatchling_by_plan, drive_until, numbers, path_of, start_run, text_of }
 
 with test_tabs
 
@@ -86,34 +85,13 @@ test "records that can't be read are ignored" {
   expect tab.texts(css(".choice span:last-child")) == ["about 2 min", "about 6 min", "about 22 min"]
 }
 
-// Each question to Chromium is slow, so this works out a whole run's steering first, and then only
-// presses the keys. Each hold lasts for a number of frames.
-fn planned_holds() -> List<(Turn?, Int)> {
-  var game = Game(:hatchling), holds = List<(Turn?, Int)>()
-  while game.phase != :over {
-    turn = game.lap.stretch().turn
-    if holds.is_empty() or holds[holds.size - 1].0 != turn { holds.push((turn, 0)) }
-    holds[holds.size - 1].1 += 1
-    game.advance(turn, 0.1)
-  }
-
-  holds
-}
-
 // Plays a run in Chromium, in a small window since that's quicker to draw.
 fn finished_run_in_chromium() -> BrowserTab {
   tab = open_tab("/")
   tab.resize(480, 360)
   tab.set_frame_rate(10)
   for button in ["Mute", "Hatchling", "Start driving"] { tab.click(button) }
-
-  // The first frame only starts the clock, and each key then changes halfway between two frames.
-  wait(150ms)
-  for (turn, frames) in planned_holds() {
-    if turn is some(side) { hold(tab, side.name, 100ms * frames) } else { wait(100ms * frames) }
-  }
-
-  wait(1s)
+  drive_hatchling_by_plan(tab)
   tab.resize(1280, 800)
   tab
 }

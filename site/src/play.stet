@@ -15,6 +15,9 @@ pub var mode = Mode.title
 pub var run = Game.demo()
 var focus = Vector {}
 
+// The latest run that the player finished, as it stood when its results came up.
+pub var last_dragon: Game? = none
+
 pub live shot = if @mode == :title { camera.wide_shot(@run) } else { camera.shot(@run, @focus) }
 pub live can_pause = @mode is :playing | :resuming and not @run.is_ending()
 
@@ -42,6 +45,13 @@ pub fn resume() {
 pub fn leave() {
   @run = Game.demo()
   @mode = :title
+}
+
+// The run is over, so no frame is played and no time is entered. `records.time_to_beat` is still
+// this run's, since only a later finish changes that.
+pub fn show_last_dragon() {
+  @run = @last_dragon else return
+  @mode = :playing
 }
 
 task finish_resuming {
@@ -79,6 +89,7 @@ fn play_frame(seconds: F64) {
   (links, laps_done) = (@run.lap.links, @run.results.size)
   @run.advance(controls.steering, seconds)
   @focus = camera.followed(@focus, @run, seconds)
+  if @run.phase == :over { @last_dragon = @run }
 
   sound.follow(@run)
   if @run.lap.links > links { sound.play_link(@run) }

@@ -111,7 +111,7 @@ test "a run goes on to its finish after staying in lap 4, and its results don't 
   expect links == "120 of 120"
 
   expect not reload_asks(tab)
-  expect tab.is_visible("best {time}")
+  expect tab.is_visible("best {time}") and not tab.is_visible("Your last dragon")
 }
 
 test "a reload still asks in the last moment of the pull-back" {

@@ -12,6 +12,10 @@ h1 small { display: block; margin-bottom: 0.15em; font-size: 0.52em; font-style:
 form { display: grid; gap: 14px; }
 fieldset { display: grid; grid-template-columns: repeat(3, 1fr); gap: 8px; margin: 0; padding: 0; border: 0; }
 
+/* The buttons share a row, so that a phone's panel needs no more height for the second. */
+.buttons { display: flex; flex-wrap: wrap; gap: 8px; }
+.buttons button { flex: auto; min-height: 46px; padding-inline: 6px; scroll-margin: 14px; }
+
 .choice {
   position: relative;
   display: grid;

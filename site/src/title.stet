@@ -28,7 +28,12 @@ pub view Title() {
         <legend class="sr-only">"Size of dragon"</legend>
         for choice in Breed.all { <Choice breed={choice}/> }
       </fieldset>
-      <button class="primary" autofocus>"Start driving"</button>
+      <div class="buttons">
+        <button class="primary" autofocus>"Start driving"</button>
+        if play.last_dragon is not none {
+          <button type="button" on.click={play.show_last_dragon()}>"Your last dragon"</button>
+        }
+      </div>
     </form>
   </section>
 }
