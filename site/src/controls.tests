@@ -1,4 +1,4 @@
-import test_tabs { BrowserTab, css, open_tab, wait }
+import test_tabs { BrowserTab, css, open_tab, role, wait }
 import ./driver { lit_pad, start_run }
 
 with test_tabs
@@ -82,4 +82,21 @@ test "a shortcut flips its own switch once for each press, paused or not, howeve
     wait(250ms)
     expect switches(tab) == expected
   }
+}
+
+// `press` would hold Shift for a capital, but `key_down` sends it alone, as Caps Lock does.
+test "P and M work with Caps Lock on" {
+  tab = start_run()
+  for (key, expected) in [
+    ("P", Switches { is_paused: true, is_muted: true }),
+    ("M", Switches { is_paused: true, is_muted: false }),
+    ("P", Switches { is_paused: false, is_muted: false }),
+  ] {
+    tab.key_down(key)
+    tab.key_up(key)
+    expect switches(tab) == expected
+  }
+
+  wait(3s)
+  expect tab.texts(role(:timer)) != ["0:00.0"]
 }
