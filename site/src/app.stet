@@ -13,9 +13,11 @@ import ./scene { Scene }
 import ./sound
 import ./title { Title }
 
-// The game steers for itself only on the title screen, whose frames never enter a best time.
+// The game steers for itself only on the title screen, whose frames never enter a best time or
+// keep a dragon.
 claim never uses Game.autoplay except [play.play_demo, Game.demo]
 claim never uses records.enter except [play.play_frames]
+claim never uses records.keep_dragon except [play.play_frames]
 
 type Command = pause | mute
 

@@ -15,13 +15,12 @@ pub var mode = Mode.title
 pub var run = Game.demo()
 var focus = Vector {}
 
-// The latest run that the player finished, as it stood when its results came up.
-pub var last_dragon: Game? = none
-
 pub live shot = if @mode == :title { camera.wide_shot(@run) } else { camera.shot(@run, @focus) }
 pub live can_pause = @mode is :playing | :resuming and not @run.is_ending()
 
 pub fn start(breed: Breed) {
+  claim @mode == :playing and identical(@run, Game(breed))
+
   sound.prepare()
   @run = Game(breed)
   @focus = camera.followed(@focus, @run, 0.0)
@@ -30,6 +29,9 @@ pub fn start(breed: Breed) {
 }
 
 pub fn pause() {
+  claim @mode == if old @mode != :title and not @run.is_ending() { :paused } else { old @mode }
+  claim identical(@run, old @run)
+
   if not @can_pause { return }
   @mode = :paused
 
@@ -37,20 +39,32 @@ pub fn pause() {
   controls.release_pointers()
 }
 
-// On the title screen, this would otherwise hand the player a run that the game had driven.
 pub fn resume() {
+  claim @mode == if old @mode == :paused { :resuming } else { old @mode }
+  claim identical(@run, old @run)
+
+  // The title screen's run, which the game drove, is never handed to the player.
+  claim if old @mode == :title { @mode == :title }
+
   if @mode == :paused { @mode = :resuming }
 }
 
 pub fn leave() {
+  claim @mode == :title
+
   @run = Game.demo()
   @mode = :title
 }
 
-// The run is over, so no frame is played and no time is entered. `records.time_to_beat` is still
-// this run's, since only a later finish changes that.
+// That run is over, so no frame of it is played and no time is entered.
 pub fn show_last_dragon() {
-  @run = @last_dragon else return
+  claim if records.last_dragon is some(dragon) {
+    @mode == :playing and identical(@run, dragon)
+  } else {
+    @mode == old @mode and identical(@run, old @run)
+  }
+
+  @run = records.last_dragon else return
   @mode = :playing
 }
 
@@ -89,7 +103,7 @@ fn play_frame(seconds: F64) {
   (links, laps_done) = (@run.lap.links, @run.results.size)
   @run.advance(controls.steering, seconds)
   @focus = camera.followed(@focus, @run, seconds)
-  if @run.phase == :over { @last_dragon = @run }
+  if @run.phase == :over { records.keep_dragon(@run) }
 
   sound.follow(@run)
   if @run.lap.links > links { sound.play_link(@run) }

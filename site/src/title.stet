@@ -30,7 +30,7 @@ pub view Title() {
       </fieldset>
       <div class="buttons">
         <button class="primary" autofocus>"Start driving"</button>
-        if play.last_dragon is not none {
+        if records.last_dragon is not none {
           <button type="button" on.click={play.show_last_dragon()}>"Your last dragon"</button>
         }
       </div>
