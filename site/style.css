@@ -28,7 +28,7 @@ main { position: fixed; inset: 0; overflow: hidden; background: var(--mat); colo
 
 /* Night falls during the pull-back, but results that are brought back have it at once. */
 main.night { background: var(--night); }
-main.night:not(:has(.finale)) { transition: background 4s; }
+main.dusk { transition: background 4s; }
 
 .stage { position: absolute; inset: 0; }
 .stage.sliding { transition: inset 4s ease-in-out; }

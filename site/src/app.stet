@@ -44,6 +44,7 @@ view Page() {
   <main
     class="dark"
     class.night={play.run.is_ending()}
+    class.dusk={play.run.phase == :revealing}
     on.keydown={press_key(event)}
     on.keyup={controls.release_key(event)}
   >

@@ -63,6 +63,7 @@ test "the last dragon comes back just as it was, and enters no best time" {
     wait(2s)
     tab.click(last_dragon)
     expect results(tab) == first and tab.is_focused("Drive again")
+    expect tab.attribute(css("main"), "class") == "dark night"
     wait(6s)
     expect results(tab) == first
     tab.click("Save")
