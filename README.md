@@ -9,6 +9,7 @@ tried only in Chromium.
 
     stet run --watch    # serves it at http://127.0.0.1:8080
     stet test           # runs the tests, a few of which need Chromium
+    stet test --scripts # also runs site/test, which needs Chromium and Python
     stet prove          # proves the claims
     stet release        # writes the site to site/dist
 
@@ -64,9 +65,23 @@ mat, and that no other paper runs between a checkpoint's posts are only tested.
 plays that time out in short, equal steps with the steering that it's given, and does nothing else. The
 phases come in order, and the lap moves only while it's being driven. The track changes only after a
 finish, and then by one unfolding. No lap, result or checkpoint is taken back, and each result has its own
-lap's turns, links and time. That the page passes on the right keys and the right time is only tested. The
-compiler checks that only the title screen uses the game's self-driving, and that it enters no best time.
-It isn't proved that the player is never handed the title screen's run.
+lap's turns, links and time. That the page passes on the right keys and the right time is only tested.
+
+**Nothing that the game drove is given to you as yours.** The compiler checks that only the title screen's
+frames, and setting up its run, use the game's self-driving, and that only the player's frames enter a best
+time or keep a dragon. It's proved that starting gives a fresh run, that "Your last dragon" gives the one
+that was kept, and that pausing or resuming never leaves the title screen. These proofs are about each
+action by itself. That each kind of frame runs only on its own screen, and that nothing else leaves the title
+screen, are only tested.
+
+**The last dragon comes back just as you drew it.** It's proved that only a run that's over is kept, that
+it's kept whole, and that it's brought back unchanged. That every finish is kept until the next one, and that
+the picture, the words and the saved file are then the same, are only tested, on Hatchlings.
+
+**Staying on the page costs nothing of your run.** It's proved that any run can be paused until its
+pull-back, and that neither pausing nor resuming changes the run. When the browser asks, that its question
+pauses the run, and that nothing moves during a pause are only tested. A script answers Chromium's real
+question, after a reload, going back and closing the tab.
 
 **The clock runs while a car is put back.** It's proved that every step adds to a lap's time until the
 finish, and that a car that's put back stands still until its 0.9 seconds have run down. Adding the laps
@@ -94,7 +109,7 @@ read back the figures and the drawing. One does so in Chromium, and then zooms, 
 
 ## The code
 
-It's all in site/src.
+It's all in site/src, apart from one test script in site/test.
 
 | Part | Files |
 |-|-|
@@ -105,6 +120,6 @@ It's all in site/src.
 | Lemmas | `proofs/track` |
 | Helpers for tests | `driver`, which plays the page, and `surveyor`, the plain model of the paper |
 
-Of Stet's parts it uses the look, icons, dialog, shortcuts, data_table and zoomable. Steering doesn't go
-through shortcuts, which reports presses and not how long a key is held. The camera during a run doesn't
-use zoomable, since the game moves it and not the player.
+Of Stet's parts it uses the look, icons, dialog, shortcuts, data_table, zoomable and the router's question
+before leaving. Steering doesn't go through shortcuts, which reports presses and not how long a key is held.
+The camera during a run doesn't use zoomable, since the game moves it and not the player.
