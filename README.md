@@ -41,6 +41,25 @@ so they do nothing on a Russian one. The arrows and Esc work on all.
   were. Only finishing another run, of any size, replaces it, and looking at it enters no best time. It lasts
   until the page is closed or reloaded, and nothing asks before that, so save one that you want to keep.
 
+## Racing your best
+
+A run that sets the best time for its size leaves a ghost, which the browser keeps. A tie changes nothing.
+
+- In later runs of that size, a pale car drives each lap as your best run did, by your lap's clock and to
+  within 4 units. It starts every lap with you, is put back where that run was, and waits at the finish if
+  it gets there first. If you do, it stops where it is. It's gone while the track unfolds, and from the final
+  pull-back on.
+- "to best" is your whole run's time minus the best run's, at the last checkpoint that you passed. The banner
+  after a lap, and "To best" in the results, compare that lap alone. A gap is cut toward zero to a tenth, and
+  is green when you're ahead and red when you're behind.
+- A run races the best as it stood at its start, and its results keep that comparison, in "Your last dragon"
+  too. Whether it's a new best, and so the words under its time, go by the best as it stands at its finish,
+  which another tab may have changed.
+- **A best that took over an hour, or whose ghost the browser has no room for, keeps its time alone.** The
+  ghost of the time that it beat is never raced again.
+- A best time from before there were ghosts has none until it's beaten. A stored ghost that can't be read, or
+  doesn't fit its size or its time, is ignored. With no ghost there's no gauge or column.
+
 ## The rules that it keeps
 
 **Each track's turns are the previous list, one new turn, and that list reversed with left and right
