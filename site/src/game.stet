@@ -2,6 +2,7 @@
 import fields
 import ./car { Car }
 import ./lap { Lap }
+import ./recording { Recording }
 import ./skids { Skid, is_copy }
 import ./track { Track }
 import ./turns { Folds, Turn }
@@ -35,6 +36,8 @@ pub type Game {
   pub readonly lap: Lap,
   pub readonly phase: Phase = :ready,
   pub readonly results: List<LapResult> = [],
+  // There's one for each lap so far, including the one that's under way.
+  pub readonly recordings: List<Recording>,
   // These are the last lap's marks, and their copy on the new half.
   pub readonly old_marks: List<Skid> = [],
   pub readonly guide: List<Skid> = [],
@@ -75,7 +78,8 @@ pub fn Game.new(breed: Breed) -> Game {
   claim result.breed == breed and result.phase == :ready and identical(result.lap, Lap(Track(1)))
   claim result.old_marks.is_empty()
 
-  Game { breed, lap: Lap(Track(1)) }
+  lap = Lap(Track(1))
+  Game { breed, recordings: [Recording(lap)], lap }
 }
 
 pub fn Game.lap_number(self) -> Int { @lap.track.folds }
@@ -195,7 +199,9 @@ pub fn Game.step(edit self, steering: Turn?, seconds: F64) {
   match @phase {
     :ready if is_time_up => next = :driving
     :driving => {
+      wait = @lap.restart_wait
       @lap.step(steering, seconds)
+      @recordings[@recordings.size - 1].follow(@lap, @lap.restart_wait > wait)
       if @lap.is_finished() {
         @results.push(result_of(@lap))
         next = if @lap.track.folds == @breed.laps { :revealing } else { :finished }
@@ -205,6 +211,7 @@ pub fn Game.step(edit self, steering: Turn?, seconds: F64) {
       hinge = @lap.track.tip().vector()
       @old_marks = @lap.trail.skids
       @lap = Lap(@lap.track.unfolded())
+      @recordings.push(Recording(@lap))
       @guide = skids.carried(@old_marks, hinge, @lap.track.stretches.size)
       next = :unfolding
     }

@@ -1,0 +1,94 @@
+import ./game { Game, Phase }
+import ./turns { Turn }
+
+// The car after one step of a lap, as noted by a test.
+data Seen { seconds: F64, place: Place, passed: Int, is_waiting: Bool }
+
+fn seen_in(lap: Lap) -> Seen {
+  Seen {
+    seconds: lap.seconds,
+    place: Place { position: lap.car.position, nose: lap.car.nose() },
+    passed: lap.progress.passed,
+    is_waiting: lap.restart_wait > 0.0,
+  }
+}
+
+// Drives one lap of an Elder in steps of `tick`, with half a second of good driving before each
+// slip. It returns the lap's recording, and every step of it.
+fn driven(lap: Int, tick: F64, slips: [(Turn?, u8)]) -> (Recording, List<Seen>) {
+  var game = Game(:elder)
+  while game.lap_number() != lap or game.phase != :driving { game.autoplay(tick) }
+
+  plan = slips.flat_map(
+    ((steering, length)) => List.filled<Turn??>(60, none) + List.filled(Int(length), some(steering))
+  )
+  var steps: List<Seen> = [seen_in(game.lap)]
+  while game.phase == :driving {
+    slip = plan.get(steps.size) else none
+    game.step(slip else game.lap.stretch().turn, tick)
+    steps.push(seen_in(game.lap))
+  }
+
+  (game.recordings[lap - 1], steps)
+}
+
+fn expect_a_true_replay(recording: Recording, steps: [Seen]) {
+  for step in steps {
+    place = recording.place_at(step.seconds)
+    expect (place.position - step.place.position).length() < 2.0
+    expect wrapped(place.nose - step.place.nose).abs() < 0.15
+  }
+
+  passings = List.filled_by(steps[steps.size - 1].passed, i => {
+    steps[steps.partition_point(step => step.passed <= i)].seconds
+  })
+
+  expect recording.splits == passings
+}
+
+test "however a lap is driven, its recording has the car at every step, and each checkpoint's time" (
+  slips: List<(Turn?, u8)>,
+  is_fast_screen: Bool,
+) {
+  (recording, steps) = driven(4, if is_fast_screen { 1.0 / 288.0 } else { 1.0 / 120.0 }, slips)
+  expect_a_true_replay(recording, steps)
+}
+
+test "so has the longest lap's, at the highest speeds" {
+  (recording, steps) = driven(10, 1.0 / 120.0, [])
+  expect_a_true_replay(recording, steps)
+  expect F64(recording.poses.size) < 20.1 * recording.seconds()
+}
+
+test "a car that was put back jumps and waits, and at no moment is partway" {
+  (recording, steps) = driven(3, 1.0 / each(120.0, 144.0), [(none, 255)])
+  jump = steps.find_where(step => step.is_waiting) else panic("it wasn't put back")
+  (lost, parked) = (steps[jump - 1], steps[jump])
+  expect (lost.place.position - parked.place.position).length() > 90.0
+
+  // This looks every tenth of a millisecond.
+  places = List.filled_by(9100, i => recording.place_at(lost.seconds + F64(i - 100) / 10_000.0))
+  arrival = places.find(places[places.size - 1]) else panic("it never arrived")
+  expect 100 < arrival <= 110
+  expect places[..arrival].all(place => (place.position - lost.place.position).length() < 4.0)
+  expect places[arrival..].all(place => place.position == parked.place.position)
+}
+
+test "a recording starts on the start line, and waits at the finish" {
+  (recording, steps) = driven(2, 1.0 / 120.0, [])
+  expect recording.place_at(0.0) == Place { position: Vector { x: 30.0 }, nose: 0.0 }
+
+  finish = recording.place_at(recording.seconds() + 0.01)
+  expect recording.place_at(9999.0) == finish
+  expect (finish.position - steps[steps.size - 1].place.position).length() < 0.5
+}
+
+test "a lap that's left running stops growing after an hour, and still has its checkpoints" {
+  var game = Game(:hatchling)
+  while game.lap.seconds <= 3600.0 { game.advance(none, 0.1) }
+  count = game.recordings[0].poses.size
+  for _ in 0..100 { game.advance(none, 0.1) }
+  while game.phase == :driving { game.autoplay(0.1) }
+  expect game.recordings[0].poses.size == count
+  expect game.recordings[0].splits.size == 3 and game.recordings[0].seconds() == game.seconds()
+}
