@@ -1,0 +1,105 @@
+import ./game { played_until }
+import ./turns { Turn }
+
+fn text_of(game: Game) -> Text { text_for(game) else panic("it has no ghost") }
+
+fn read_back(game: Game) -> List<Recording>? {
+  Ghost.from_text(text_of(game), game.breed, game.seconds())?.laps
+}
+
+// A Hatchling that isn't steered until its clock has reached `seconds`.
+fn finished_after_idling(seconds: F64) -> Game {
+  var game = Game(:hatchling)
+  while game.seconds() < seconds { game.advance(none, 0.1) }
+  while not game.is_ending() { game.autoplay(0.1) }
+  game
+}
+
+test "a ghost of each size reads back as the run that left it, and as no other size" {
+  breed = each(Breed.all)
+  finished = played_until(breed, breed.laps, :revealing)
+  expect read_back(finished) == finished.recordings
+  expect F64(text_of(finished).size) / finished.seconds() * 3600.0 < 1_200_000.0
+  for other in Breed.all.filter(size => size != breed) {
+    expect Ghost.from_text(text_of(finished), other, finished.seconds()) is none
+  }
+}
+
+test "however a run is driven, its ghost reads back" (slips: List<(Turn?, u8)>) {
+  var game = Game(:hatchling)
+  for (steering, length) in slips {
+    for _ in 0..20 { game.autoplay(0.1) }
+    game.advance(steering, F64(length) / 200.0)
+  }
+
+  while not game.is_ending() { game.autoplay(0.05) }
+  expect read_back(game) == game.recordings
+}
+
+test "a run of up to an hour has a ghost, and a longer one doesn't" {
+  (under, over) = (finished_after_idling(3500.0), finished_after_idling(3530.0))
+  expect 3570.0 < under.seconds() < 3600.0 < over.seconds() < 3630.0
+  expect read_back(under) == under.recordings and text_for(over) is none
+}
+
+test "a ghost isn't taken for that of any other time" {
+  game = played_until(:hatchling, 6, :revealing)
+  other = game.seconds() + each(-20.0, -1e-9, 1e-9, 20.0)
+  expect Ghost.from_text(text_of(game), :hatchling, other) is none
+}
+
+test "an unfinished run is no ghost, even of its own time" {
+  var game = played_until(:hatchling, each(5, 6), :driving)
+  for _ in 0..100 { game.autoplay(0.05) }
+  expect read_back(game) is none
+}
+
+test "a ghost that's cut short, or is some other text, is ignored" {
+  game = played_until(:hatchling, 6, :revealing)
+  whole = text_of(game)
+  for text in [
+    "",
+    "scribble",
+    "null",
+    `{}`,
+    `{"laps":[]}`,
+    whole[..9000],
+    whole[..whole.size - 1],
+  ] {
+    expect Ghost.from_text(text, :hatchling, game.seconds()) is none
+  }
+}
+
+type Damage =
+  | no_poses
+  | fewer_poses
+  | short_column
+  | time_runs_back
+  | off_the_start
+  | off_the_track
+  | split_missing
+  | splits_swapped
+  | huge_split
+  | laps_swapped
+
+test "a ghost whose parts don't fit its tracks is ignored" {
+  game = played_until(:hatchling, 6, :revealing)
+  var laps = game.recordings.map(stored)
+  var lap = copy laps[3]
+  poses = game.recordings[3].poses
+  match each(Damage.all) {
+    :no_poses => lap = StoredLap { ..lap, ms: [], x: [], y: [], degrees: [] }
+    :fewer_poses => lap = stored(Recording { splits: lap.splits, poses: poses[..poses.size - 1] })
+    :short_column => lap.degrees.truncate(9)
+    :time_runs_back => (lap.ms[20], lap.ms[21]) = (-1, lap.ms[20] + lap.ms[21] + 1)
+    :off_the_start => lap.y[0] += 1
+    :off_the_track => lap.x[20] = i32.max_value()
+    :split_missing => _ = lap.splits.remove(4)
+    :splits_swapped => lap.splits.swap(4, 5)
+    :huge_split => lap.splits[4] = 1e300
+    :laps_swapped => laps.swap(0, 1)
+  }
+
+  laps[3] = lap
+  expect Ghost.from_text(json.encode(StoredGhost { laps }), :hatchling, game.seconds()) is none
+}
