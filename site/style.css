@@ -13,6 +13,7 @@
   --right: #f0604d;
   --left-bright: #6cc0f7;
   --right-bright: #ff8a78;
+  --ghost: #7565c9;
   --dim: #a9c6c0;
   --glass: rgb(6 24 25 / 0.88);
   --font-heading: "Iowan Old Style", "Palatino Linotype", Palatino, Georgia, "Liberation Serif", serif;

@@ -78,7 +78,7 @@ view Run() {
 
   // As the camera pulls back, it also makes room for the results.
   <div class="stage" class.beside-panel={play.run.is_ending()} class.sliding={phase == :revealing}>
-    <Scene game={play.run} shot={play.shot}/>
+    <Scene game={play.run} shot={play.shot} ghost={play.rival?.place_in(play.run)}/>
   </div>
   if phase == :over {
     <Finale game={play.run} shot={play.shot}/>

@@ -1,6 +1,6 @@
 // Helpers for page tests, which play the game as a person would.
 import test_tabs { BrowserTab, css, open_tab, wait }
-import ./game { Game }
+import ./game { Breed, Game }
 import ./turns { Turn }
 
 // Opens the page and starts a run. Sound would move the test to Chromium, which is far slower.
@@ -53,6 +53,14 @@ pub fn drive_until(tab: BrowserTab, is_done: fn() -> Bool) {
   if held is some(key) { tab.key_up(key) }
 }
 
+// The run that `drive_hatchling_by_plan` comes to, and the same for the other sizes.
+pub fn planned_run(breed: Breed, idle_frames: Int = 0) -> Game {
+  var game = Game(breed)
+  for _ in 0..idle_frames { game.advance(none, 0.1) }
+  while game.phase != :over { game.autoplay(0.1) }
+  game
+}
+
 // Each question to a page is slow, so this works out a whole run's steering first. Each hold lasts
 // for a number of frames.
 fn planned_holds(idle_frames: Int) -> List<(Turn?, Int)> {
@@ -71,8 +79,7 @@ fn planned_holds(idle_frames: Int) -> List<(Turn?, Int)> {
 // Drives a Hatchling that has just been started, at ten frames a second, to its results. It doesn't
 // steer for the first `idle_frames`, so 40 or more make it miss a corner and take longer.
 pub fn drive_hatchling_by_plan(tab: BrowserTab, idle_frames: Int = 0) {
-  // The first frame only starts the clock, and each key then changes halfway between two frames.
-  wait(150ms)
+  // A test's page draws a frame after each click and each wait, so the keys change just as planned.
   for (turn, frames) in planned_holds(idle_frames) {
     if turn is some(side) { hold(tab, side.name, 100ms * frames) } else { wait(100ms * frames) }
   }

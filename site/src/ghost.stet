@@ -2,7 +2,7 @@
 import json { Json }
 import ./game { Breed, Game }
 import ./progress { post_distance }
-import ./recording { Pose, Recording, longest_seconds, ms_of }
+import ./recording { Place, Pose, Recording, longest_seconds, ms_of }
 import ./track { Track }
 
 // A checkpoint is passed between its posts. The rest allows for a step, and for rounding.
@@ -38,6 +38,12 @@ pub fn Ghost.from_text(text: Str, breed: Breed, seconds: F64) -> Ghost? {
 
   if laps.sum(lap => lap.seconds()) != seconds { return none }
   Ghost { laps }
+}
+
+// Where to draw it beside this run. It goes by the lap's clock alone, and so stops when that does.
+pub fn Ghost.place_in(self, game: Game) -> Place? {
+  if game.phase is not :ready | :driving | :finished { return none }
+  @laps[game.lap_number() - 1].place_at(game.lap.seconds)
 }
 
 // Whether it's a drive from this track's start line, by each checkpoint in turn, to the finish.

@@ -3,6 +3,7 @@ import router
 import ./camera
 import ./controls
 import ./game { Breed, Game }
+import ./ghost { Ghost }
 import ./records
 import ./sound
 import ./vector { Vector }
@@ -15,6 +16,9 @@ pub var mode = Mode.title
 pub var run = Game.demo()
 var focus = Vector {}
 
+// The best run as it stood when this one started. The game itself knows nothing of it.
+pub var rival: Ghost? = none
+
 pub live shot = if @mode == :title { camera.wide_shot(@run) } else { camera.shot(@run, @focus) }
 pub live can_pause = @mode is :playing | :resuming and not @run.is_ending()
 
@@ -23,6 +27,7 @@ pub fn start(breed: Breed) {
 
   sound.prepare()
   @run = Game(breed)
+  @rival = records.best_ghost(breed)
   @focus = camera.followed(@focus, @run, 0.0)
   @mode = :playing
   controls.release_pointers()
@@ -53,6 +58,7 @@ pub fn leave() {
   claim @mode == :title
 
   @run = Game.demo()
+  @rival = none
   @mode = :title
 }
 
@@ -109,7 +115,7 @@ fn play_frame(seconds: F64) {
   if @run.lap.links > links { sound.play_link(@run) }
   if @run.results.size > laps_done {
     sound.play_finish()
-    if @run.is_ending() { records.enter(@run.breed, @run.seconds()) }
+    if @run.is_ending() { records.enter(@run) }
   }
 }
 

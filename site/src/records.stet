@@ -1,8 +1,9 @@
-// The best time for each size of dragon, which is kept in the browser, and the last dragon, which
-// lasts only as long as the page.
+// The best time for each size of dragon and its ghost, which are kept in the browser, and the last
+// dragon, which lasts only as long as the page.
 import json { Json }
 import storage
 import ./game { Breed, Game }
+import ./ghost { Ghost }
 
 // The seconds are keyed by the breed's name.
 data Records { best_seconds: Map<Text, F64> = Map() }
@@ -18,12 +19,31 @@ pub var last_dragon: Game? = none
 
 pub fn best(breed: Breed) -> F64? { @records.value.best_seconds.get(breed.name) }
 
-pub fn enter(breed: Breed, seconds: F64) {
+// Each ghost has a key of its own, so that losing one costs no best time, and no other ghost.
+fn ghost_key(breed: Breed) -> Text { "dragon-ghost-{breed.name}" }
+
+pub fn best_ghost(breed: Breed) -> Ghost? {
+  // A tab that was frozen may not have heard of another's best.
+  @records.read_again()
+  Ghost.from_text(try Storage.get(:local, ghost_key(breed)), breed, try best(breed))
+}
+
+pub fn enter(game: Game) {
+  (breed, seconds) = (game.breed, game.seconds())
+  @records.read_again()
   @time_to_beat = best(breed)
+  is_best = seconds < (@time_to_beat else F64.infinity())
+
+  // The beaten ghost goes first, which makes room for the time. The new one has what room is left.
+  if is_best { _ = Storage.set(:local, ghost_key(breed), none) }
   @records.change(it => {
     fastest = min(seconds, it.best_seconds.get(breed.name) else seconds)
     it.best_seconds[breed.name] = fastest
   })
+
+  if is_best and ghost.text_for(game) is some(text) {
+    _ = Storage.set(:local, ghost_key(breed), text)
+  }
 }
 
 pub fn keep_dragon(game: Game) {

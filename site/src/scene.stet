@@ -4,12 +4,13 @@ import ./game { Game }
 import ./lap { Lap }
 import ./outlines
 import ./portrait
-import ./scenery { FinishLine, Gate, Hinge, Marks, Mat, Paper, Racer, Smoke, StartLine }
+import ./recording { Place }
+import ./scenery { FinishLine, Gate, GhostCar, Hinge, Marks, Mat, Paper, Racer, Smoke, StartLine }
 import ./skids { Skid }
 import ./stretch { Stretch, paper_width }
 import ./wording { turn_count }
 
-pub view Scene(game: Game, shot: Shot) {
+pub view Scene(game: Game, shot: Shot, ghost: Place? = none) {
   live turns = game.lap.track.turns.size
 
   // At the end the table fades away, and the skids light up.
@@ -28,6 +29,8 @@ pub view Scene(game: Game, shot: Shot) {
     if game.is_ending() {
       <g opacity={revealed}><Portrait lap={game.lap}/></g>
     }
+    // The ghost goes under the car, and so never hides it.
+    if ghost is some(place) { <GhostCar place={place}/> }
     if game.phase != :unfolding {
       <Racer car={game.car()} is_waiting={game.lap.restart_wait > 0.0}/>
     }

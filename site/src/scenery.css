@@ -30,6 +30,10 @@ path { fill: none; }
 .gate path { stroke: var(--gold); stroke-width: 2.5; }
 .gate circle { fill: var(--gold); stroke: var(--ink); stroke-width: 1.5; }
 
+/* The ghost's pale fill shows on the mat, and its darker rim on the paper. */
+.ghost .shell { fill: rgb(222 216 255 / 0.72); stroke: var(--ghost); stroke-width: 1.6; }
+.ghost .windows { fill: var(--ghost); fill-opacity: 0.6; }
+
 .car-shadow { fill: rgb(0 0 0 / 0.16); }
 .tire { fill: var(--ink); }
 .car .body { fill: var(--gold); stroke: var(--ink); stroke-width: 1.2; }

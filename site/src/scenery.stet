@@ -2,6 +2,7 @@
 import ./car { Car }
 import ./outlines { Sheet, placed }
 import ./progress { post_distance }
+import ./recording { Place }
 import ./skids { Skid, Trail }
 import ./stretch { Checkpoint, Stretch, paper_width }
 
@@ -83,6 +84,14 @@ pub view Gate(checkpoint: Checkpoint) {
     <path d="M0 {-post_distance}V{post_distance}"/>
     <circle cy={-post_distance} r="5.5"/>
     <circle cy={post_distance} r="5.5"/>
+  </g>
+}
+
+// It's a little larger than the car, so that its rim shows even when they're level.
+pub view GhostCar(place: Place) {
+  <g class="ghost" transform={placed(place.position, place.nose)}>
+    <path class="shell" d="M-20 -9Q-20 -13 -16 -13H9Q21 -11 21 -3V3Q21 11 9 13H-16Q-20 13 -20 9Z"/>
+    <path class="windows" d="M3 -7.5L9 -8.5Q12 0 9 8.5L3 7.5ZM-9 -7L-13 -7.8V7.8L-9 7Z"/>
   </g>
 }
 
