@@ -81,10 +81,10 @@ view Run() {
     <Scene game={play.run} shot={play.shot} ghost={play.rival?.place_in(play.run)}/>
   </div>
   if phase == :over {
-    <Finale game={play.run} shot={play.shot}/>
+    <Finale game={play.run} rival={play.rival} shot={play.shot}/>
   } else if phase != :revealing {
     if play.can_pause { <Pads/> }
-    <Dashboard game={play.run}/>
+    <Dashboard game={play.run} rival={play.rival}/>
   }
 }
 

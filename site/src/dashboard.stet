@@ -1,6 +1,8 @@
 // What's shown over the track during a run.
 import icons { Icon }
 import ./game { Game }
+import ./gap { Gap }
+import ./ghost { Ghost }
 import ./lap { Lap }
 import ./turns { Turn }
 import ./wording { clock, letter, turn_count }
@@ -8,7 +10,7 @@ import ./wording { clock, letter, turn_count }
 const notes_shown = 7
 const letters_shown = 7
 
-pub view Dashboard(game: Game) {
+pub view Dashboard(game: Game, rival: Ghost?) {
   lap = game.lap
 
   <header class="dashboard">
@@ -27,12 +29,17 @@ pub view Dashboard(game: Game) {
     <div class="gauge chain" class.linked={lap.chain > 0}>
       <strong key={lap.chain}>"×{lap.chain}"</strong><p>"chain"</p>
     </div>
+    if rival is some(ghost) {
+      <div class="gauge to-best">
+        <strong><Gap seconds={ghost.gap_in(game)}/></strong><p>"to best"</p>
+      </div>
+    }
   </header>
-  <div class="banner" role="status"><Banner game={game}/></div>
+  <div class="banner" role="status"><Banner game={game} rival={rival}/></div>
   if game.phase is :ready | :driving { <PaceNotes lap={lap}/> }
 }
 
-view Banner(game: Game) {
+view Banner(game: Game, rival: Ghost?) {
   turns = game.lap.track.turns
 
   match game.phase {
@@ -48,6 +55,9 @@ view Banner(game: Game) {
     :finished => <div>
       <h2>"Lap {game.lap_number()} in {clock(game.lap.seconds)}"</h2>
       <p>"{game.lap.links} of {turn_count(turns.size)} linked"</p>
+      if rival is some(ghost) and game.results.last() is some(row) {
+        <p><Gap seconds={ghost.lap_gap(row)}/>" to best"</p>
+      }
     </div>
     :unfolding => <div><Formula turns={turns}/></div>
     :revealing | :over => {}

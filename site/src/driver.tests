@@ -87,6 +87,37 @@ pub fn drive_hatchling_by_plan(tab: BrowserTab, idle_frames: Int = 0) {
   wait(1050ms)
 }
 
+// Plays a tenth of a second both on the page and in `game`, which tells a test where the page is.
+pub fn play_frame(tab: BrowserTab, edit game: Game, steering: Turn?) {
+  if steering is some(side) { hold(tab, side.name, 100ms) } else { wait(100ms) }
+  game.advance(steering, 0.1)
+}
+
+// Leaves a best time and its ghost in the browser, as another tab would.
+pub fn store_best(tab: BrowserTab, breed: Breed, seconds: F64, ghost_text: Text?) {
+  tab.store(:local, "dragon-records", `{"best_seconds":{` + "\"{breed.name}\":{seconds}}}")
+  tab.store(:local, "dragon-ghost-{breed.name}", ghost_text)
+}
+
+// Opens the title screen, muted and at ten frames a second.
+pub fn open_title() -> BrowserTab {
+  tab = open_tab("/")
+  tab.set_frame_rate(10)
+  if tab.attribute("Mute", "aria-pressed") != "true" { tab.click("Mute") }
+  tab
+}
+
+pub fn start(tab: BrowserTab, breed: Breed) {
+  for button in [breed.title, "Start driving"] { tab.click(button) }
+}
+
+pub fn give_up(tab: BrowserTab) {
+  for button in ["Pause", "Give up this run"] { tab.click(button) }
+}
+
+// The results' "To best" column.
+pub fn gap_column(tab: BrowserTab) -> List<Text> { tab.texts(css(".laps td:nth-child(5)")) }
+
 pub fn text_of(tab: BrowserTab, selector: Str) -> Text { tab.texts(css(selector)).join(" | ") }
 
 pub fn drive_to_banner(tab: BrowserTab, words: Str) {

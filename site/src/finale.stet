@@ -6,6 +6,8 @@ import extra/zoomable { Zoomable }
 import widgets/dialog
 import ./camera { Shot }
 import ./game { Game, LapResult }
+import ./gap { Gap }
+import ./ghost { Ghost }
 import ./keepsake
 import ./play
 import ./portrait
@@ -13,7 +15,7 @@ import ./records
 import ./scene { Scene }
 import ./wording { clock, verdict }
 
-pub view Finale(game: Game, shot: Shot) {
+pub view Finale(game: Game, rival: Ghost?, shot: Shot) {
   var is_looking_closer = false
 
   turns = game.results.sum(lap => lap.turns)
@@ -38,7 +40,7 @@ pub view Finale(game: Game, shot: Shot) {
       <button on.click={save(game)}><Icon name={icons.download}/>"Save"</button>
       <button on.click={play.leave()}><Icon name={icons.house}/>"Menu"</button>
     </div>
-    <LapTable results={game.results}/>
+    <LapTable results={game.results} rival={rival}/>
   </section>
   if @is_looking_closer {
     <dialog.Dialog class="close-up" aria-label="Your dragon" on.close={@is_looking_closer = false}>
@@ -58,13 +60,14 @@ fn save(game: Game) {
   Files.download(File([keepsake.picture(game)], keepsake.file_name(game), type: "image/svg+xml"))
 }
 
-view LapTable(results: List<LapResult>) {
+view LapTable(results: List<LapResult>, rival: Ghost?) {
   live columns = [
     data_table.column("lap", "Lap", sortable: false),
     data_table.column("turns", "Turns", sortable: false),
     data_table.column("links", "Linked", sortable: false),
     data_table.column("seconds", "Time", sortable: false),
-  ]
+    data_table.column("gap", "To best", sortable: false, has_data: false),
+  ].filter(column => column.field != "gap" or rival is not none)
   live table = data_table.table(results, row => "{row.lap}", @columns)
 
   <data_table.Table table={@table} label="Laps" class="laps" cards={false}>
@@ -74,6 +77,7 @@ view LapTable(results: List<LapResult>) {
           "{row.lap}"
         </span>
         "seconds" => "{clock(row.seconds)}"
+        "gap" => if rival is some(ghost) { <Gap seconds={ghost.lap_gap(row)}/> }
         else => "{@table.cell_text(row, field)}"
       }
     }

@@ -1,6 +1,6 @@
 // The run that set a best time, and the text that it's kept as.
 import json { Json }
-import ./game { Breed, Game }
+import ./game { Breed, Game, LapResult }
 import ./progress { post_distance }
 import ./recording { Place, Pose, Recording, longest_seconds, ms_of }
 import ./track { Track }
@@ -45,6 +45,21 @@ pub fn Ghost.place_in(self, game: Game) -> Place? {
   if game.phase is not :ready | :driving | :finished { return none }
   @laps[game.lap_number() - 1].place_at(game.lap.seconds)
 }
+
+// The whole run's time minus the ghost's, at the last checkpoint that was passed.
+pub fn Ghost.gap_in(self, game: Game) -> F64 {
+  (lap, passed) = (game.lap_number() - 1, game.lap.progress.passed)
+  time_at(game.recordings, lap, passed) - time_at(@laps, lap, passed)
+}
+
+// A run's clock as it passed this many checkpoints of the lap at `index`.
+fn time_at(laps: [Recording], index: Int, passed: Int) -> F64 {
+  earlier = laps[..index].sum(lap => lap.seconds())
+  if passed == 0 { earlier } else { earlier + laps[index].splits[passed - 1] }
+}
+
+// One lap's own time minus the ghost's for that lap.
+pub fn Ghost.lap_gap(self, row: LapResult) -> F64 { row.seconds - @laps[row.lap - 1].seconds() }
 
 // Whether it's a drive from this track's start line, by each checkpoint in turn, to the finish.
 fn fits(lap: Recording, track: Track) -> Bool {

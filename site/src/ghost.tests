@@ -1,5 +1,6 @@
 import ./game { played_until }
 import ./turns { Turn }
+import ./wording { clock, gap, verdict }
 
 fn text_of(game: Game) -> Text { text_for(game) else panic("it has no ghost") }
 
@@ -102,4 +103,73 @@ test "a ghost whose parts don't fit its tracks is ignored" {
 
   laps[3] = lap
   expect Ghost.from_text(json.encode(StoredGhost { laps }), :hatchling, game.seconds()) is none
+}
+
+// The same drive, with each lap's clock stretched so that the lap takes this long.
+pub fn retimed(game: Game, lap_seconds: [F64]) -> List<Recording> {
+  List.filled_by(game.recordings.size, i => {
+    lap = game.recordings[i]
+    scale = lap_seconds[i] / lap.seconds()
+    var splits = lap.splits.map(split => split * scale)
+    splits[splits.size - 1] = lap_seconds[i]
+    var poses = lap.poses.map(pose => Pose { ..pose, ms: ms_of(F64(pose.ms) / 1000.0 * scale) })
+    poses[poses.size - 1].ms = ms_of(lap_seconds[i])
+    Recording { splits, poses }
+  })
+}
+
+pub fn text_of_laps(laps: [Recording]) -> Text {
+  json.encode(StoredGhost { laps: laps.map(stored) })
+}
+
+test "the gauge adds the laps up before it cuts the gap, and the column takes each by itself" {
+  game = played_until(:hatchling, 6, :revealing)
+  best = Ghost { laps: retimed(game, [2.30, 4.05, 7.10, 12.65, 25.50, 53.55]) }
+  mine = retimed(game, [2.26, 4.42, 7.10, 12.19, 27.88, 50.08])
+
+  gauges = [1, 2, 3, 4, 5].map(lap => gap(time_at(mine, lap, 0) - time_at(best.laps, lap, 0)))
+  expect gauges == ["0.0", "+0.3", "+0.3", "−0.1", "+2.2"]
+  rows = game.results.map(row => LapResult { ..row, seconds: mine[row.lap - 1].seconds() })
+  expect rows.map(row => gap(best.lap_gap(row))) == ["0.0", "+0.3", "0.0", "−0.4", "+2.3", "−3.4"]
+
+  (time, was) = (time_at(mine, 6, 0), time_at(best.laps, 6, 0))
+  expect clock(time) == "1:43.9" and verdict(time, was) == "new best, was 1:45.1"
+}
+
+// Drives a Hatchling with a slip every two seconds, and calls `look` after each step.
+fn driven_with(slips: [(Turn?, u8)], look: fn(Game)) -> Game {
+  plan = slips.flat_map(
+    ((steering, length)) => List.filled<Turn??>(240, none)
+      + List.filled(Int(length), some(steering))
+  )
+  var game = Game(:hatchling), steps = 0
+  while not game.is_ending() {
+    slip = plan.get(steps) else none
+    game.step(slip else game.lap.stretch().turn, 1.0 / 120.0)
+    steps += 1
+    look(game)
+  }
+
+  game
+}
+
+// The model notes the dashboard's clock whenever a run reaches a new checkpoint.
+test "whatever two runs do, the gap is between their clocks at the same checkpoint of the same lap" (
+  best_slips: List<(Turn?, u8)>,
+  my_slips: List<(Turn?, u8)>,
+) {
+  var clocks = Map<(Int, Int), F64>()
+  best = driven_with(best_slips, game => {
+    _ = clocks.get_or_insert((game.lap_number(), game.lap.progress.passed), game.seconds())
+  })
+
+  ghost = Ghost.from_text(text_of(best), :hatchling, best.seconds()) else panic("it can't be read")
+
+  var reached = (1, 0), expected = 0.0
+  _ = driven_with(my_slips, game => {
+    now = (game.lap_number(), game.lap.progress.passed)
+    if now != reached and now.1 > 0 { expected = game.seconds() - clocks[now] }
+    reached = now
+    expect ghost.gap_in(game).is_near(expected, 1e-9)
+  })
 }

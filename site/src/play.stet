@@ -65,12 +65,13 @@ pub fn leave() {
 // That run is over, so no frame of it is played and no time is entered.
 pub fn show_last_dragon() {
   claim if records.last_dragon is some(dragon) {
-    @mode == :playing and identical(@run, dragon)
+    @mode == :playing and identical(@run, dragon) and identical(@rival, records.last_rival)
   } else {
     @mode == old @mode and identical(@run, old @run)
   }
 
   @run = records.last_dragon else return
+  @rival = records.last_rival
   @mode = :playing
 }
 
@@ -109,7 +110,7 @@ fn play_frame(seconds: F64) {
   (links, laps_done) = (@run.lap.links, @run.results.size)
   @run.advance(controls.steering, seconds)
   @focus = camera.followed(@focus, @run, seconds)
-  if @run.phase == :over { records.keep_dragon(@run) }
+  if @run.phase == :over { records.keep_dragon(@run, @rival) }
 
   sound.follow(@run)
   if @run.lap.links > links { sound.play_link(@run) }

@@ -14,8 +14,9 @@ live records = storage.slot("dragon-records", Records {})
 // The best time as it stood before the latest run ended.
 pub var time_to_beat: F64? = none
 
-// That run, as it stood when its results came up.
+// That run, as it stood when its results came up, and the ghost that it raced.
 pub var last_dragon: Game? = none
+pub var last_rival: Ghost? = none
 
 pub fn best(breed: Breed) -> F64? { @records.value.best_seconds.get(breed.name) }
 
@@ -46,9 +47,10 @@ pub fn enter(game: Game) {
   }
 }
 
-pub fn keep_dragon(game: Game) {
+pub fn keep_dragon(game: Game, rival: Ghost?) {
   proved require game.phase == :over
-  claim identical(@last_dragon, some(game))
+  claim identical(@last_dragon, some(game)) and identical(@last_rival, rival)
 
   @last_dragon = game
+  @last_rival = rival
 }

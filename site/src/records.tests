@@ -1,23 +1,11 @@
-import test_tabs { BrowserTab, css, open_tab, wait }
-import ./driver { drive_hatchling_by_plan, planned_run, text_of, transform_of }
+import test_tabs { BrowserTab, css }
+import ./driver { drive_hatchling_by_plan, give_up, open_title, planned_run, start, transform_of }
 import ./wording { clock }
 
 with test_tabs
 
-// Not steering for this many frames makes a Hatchling take about 1:50, or 2:10.
+// Not steering for this many frames makes a Hatchling take about 1:50.
 const slow = 230
-const slowest = 430
-
-fn open_title() -> BrowserTab {
-  tab = open_tab("/")
-  tab.set_frame_rate(10)
-  if tab.attribute("Mute", "aria-pressed") != "true" { tab.click("Mute") }
-  tab
-}
-
-fn start(tab: BrowserTab, breed: Breed) {
-  for button in [breed.title, "Start driving"] { tab.click(button) }
-}
 
 fn finish_hatchling(tab: BrowserTab, idle_frames: Int = 0) {
   start(tab, :hatchling)
@@ -29,7 +17,7 @@ fn finish_hatchling(tab: BrowserTab, idle_frames: Int = 0) {
 fn has_ghost(tab: BrowserTab, breed: Breed) -> Bool {
   start(tab, breed)
   found = tab.count(css(".ghost")) == 1
-  for button in ["Pause", "Give up this run"] { tab.click(button) }
+  give_up(tab)
   found
 }
 
@@ -45,7 +33,7 @@ test "the first finish leaves a ghost for its own size, which outlasts a reload"
   tab.reload()
   start(tab, :hatchling)
   expect transform_of(tab, ".ghost") == "translate(30 0) rotate(0.0)"
-  for button in ["Pause", "Give up this run"] { tab.click(button) }
+  give_up(tab)
   expect tab.count(css(".ghost")) == 0
   expect not has_ghost(tab, :dragon) and has_ghost(tab, :hatchling)
 }

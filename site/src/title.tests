@@ -1,16 +1,9 @@
-import test_tabs { BrowserTab, becomes_true, css, open_tab, wait }
-import ./driver { drive_hatchling_by_plan, drive_to_banner, path_of, text_of, transform_of }
+import test_tabs { BrowserTab, becomes_true, css, wait }
+import ./driver { drive_hatchling_by_plan, drive_to_banner, open_title, path_of, text_of, transform_of }
 
 with test_tabs
 
 const last_dragon = "Your last dragon"
-
-fn open_title() -> BrowserTab {
-  tab = open_tab("/")
-  tab.set_frame_rate(10)
-  tab.click("Mute")
-  tab
-}
 
 fn finish_hatchling(tab: BrowserTab, idle_frames: Int = 0) {
   for button in ["Hatchling", "Start driving"] { tab.click(button) }

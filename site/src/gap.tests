@@ -1,0 +1,76 @@
+import test_tabs { BrowserTab, css }
+import ./driver {
+  drive_hatchling_by_plan, gap_column, give_up, open_title, planned_run, play_frame, start,
+  store_best, text_of,
+}
+import ./game { Game }
+import ./ghost { retimed, text_of_laps }
+import ./wording { clock }
+
+with test_tabs
+
+// Stores a best whose laps the planned run is this much slower than, and returns its time.
+fn store_best_with_gaps(tab: BrowserTab, gaps: [F64]) -> F64 {
+  mine = planned_run(:hatchling)
+  laps = retimed(mine, mine.results.map(row => row.seconds - gaps[row.lap - 1]))
+  seconds = laps.sum(lap => lap.seconds())
+  store_best(tab, :hatchling, seconds, text_of_laps(laps))
+  seconds
+}
+
+// The gauge, with the class that gives its color.
+fn gauge(tab: BrowserTab) -> Text {
+  "{text_of(tab, ".to-best strong")} {tab.attribute(css(".to-best .gap"), "class") else ""}"
+}
+
+test "with no ghost, there's no gauge, no gap in a banner and no column" {
+  set_time_limit(360s)
+  tab = open_title()
+  start(tab, :hatchling)
+  var game = Game(:hatchling)
+  while game.phase != :over {
+    play_frame(tab, edit game, game.lap.stretch().turn)
+    if game.phase == :finished {
+      expect tab.count(css(".gap, .ghost")) == 0 and tab.count(css(".gauge")) == 3
+    }
+  }
+
+  expect tab.texts(css(".laps th")) == ["Lap", "Turns", "Linked", "Time"]
+}
+
+test "the gauge, the banners and the column compare with the ghost that was raced and beaten" {
+  set_time_limit(360s)
+  tab = open_title()
+  was = store_best_with_gaps(tab, [-0.04, 0.37, 0.0, -0.46, 2.38, -3.47])
+  gauges = ["0.0 gap", "+0.3 gap behind", "+0.3 gap behind", "−0.1 gap ahead", "+2.2 gap behind"]
+  column: List<Text> = ["0.0", "+0.3", "0.0", "−0.4", "+2.3", "−3.4"]
+
+  start(tab, :hatchling)
+  expect gauge(tab) == "0.0 gap" and text_of(tab, ".to-best p") == "to best"
+  var game = Game(:hatchling)
+  while game.phase != :over {
+    play_frame(tab, edit game, game.lap.stretch().turn)
+    done = game.results.size
+    if game.phase == :finished {
+      expect tab.texts(css(".banner p"))[1] == "{column[done - 1]} to best"
+    }
+
+    // It holds from a finish until the next lap's first checkpoint.
+    if done > 0 and (game.phase == :finished or game.lap.progress.passed == 0) {
+      expect gauge(tab) == gauges[done - 1]
+    }
+  }
+
+  expect tab.texts(css(".laps th")).last() == "To best" and gap_column(tab) == column
+  expect tab.is_visible("new best, was {clock(was)}")
+
+  tab.click("Drive again")
+  give_up(tab)
+  tab.click("Your last dragon")
+  expect gap_column(tab) == column and tab.count(css(".ghost")) == 0
+
+  // The next run races the one that was just driven, and drives it again.
+  tab.click("Drive again")
+  drive_hatchling_by_plan(tab)
+  expect gap_column(tab) == List.filled(6, "0.0")
+}
