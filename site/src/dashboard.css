@@ -26,6 +26,7 @@
 .banner h2 { font: 700 1.6rem/1.3 var(--font-heading); }
 .banner p { color: var(--dim); }
 .banner:has(.formula) { bottom: 20px; }
+.lap-figures { display: flex; flex-wrap: wrap; justify-content: center; column-gap: 14px; }
 
 .formula { display: flex; gap: 20px; }
 .formula div { display: flex; flex-direction: column-reverse; }
@@ -82,4 +83,22 @@
   .banner > div { padding: 8px 14px; }
   .banner h2 { font-size: 1.2rem; }
   .pace-notes { bottom: 10px; }
+}
+
+/* A phone has room for the fourth gauge only if they're all small. */
+@media (max-width: 640px), (max-height: 500px) and (orientation: landscape) {
+  .racing { gap: 4px 8px; padding: 8px 12px; }
+  .racing .gauge h1, .racing .gauge strong { font-size: 1.15rem; }
+  .racing .lap { min-width: 7.5rem; }
+}
+
+@media (max-height: 500px) and (orientation: landscape) {
+  .racing + .banner:not(:has(.formula)) { left: 368px; }
+}
+
+/* Held upright, it needs a second line too, to stay clear of the buttons. */
+@media (max-width: 640px) and (orientation: portrait) {
+  .racing { flex-wrap: wrap; justify-content: space-between; width: 244px; }
+  .racing .chain, .racing .to-best { display: flex; align-items: baseline; gap: 4px; }
+  .racing .to-best strong { min-width: 0; }
 }

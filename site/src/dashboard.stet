@@ -13,7 +13,7 @@ const letters_shown = 7
 pub view Dashboard(game: Game, rival: Ghost?) {
   lap = game.lap
 
-  <header class="dashboard">
+  <header class="dashboard" class.racing={rival is not none}>
     <div class="gauge lap">
       <h1>"Lap {game.lap_number()} " <small>"of {game.breed.laps}"</small></h1>
       <progress
@@ -54,10 +54,12 @@ view Banner(game: Game, rival: Ghost?) {
     }
     :finished => <div>
       <h2>"Lap {game.lap_number()} in {clock(game.lap.seconds)}"</h2>
-      <p>"{game.lap.links} of {turn_count(turns.size)} linked"</p>
-      if rival is some(ghost) and game.results.last() is some(row) {
-        <p><Gap seconds={ghost.lap_gap(row)}/>" to best"</p>
-      }
+      <p class="lap-figures">
+        <span>"{game.lap.links} of {turn_count(turns.size)} linked"</span>
+        if rival is some(ghost) and game.results.last() is some(row) {
+          <span><Gap seconds={ghost.lap_gap(row)}/>" to best"</span>
+        }
+      </p>
     </div>
     :unfolding => <div><Formula turns={turns}/></div>
     :revealing | :over => {}

@@ -17,5 +17,10 @@ h1 { font: 700 clamp(1.4rem, 2.6vw, 2.1rem)/1.1 var(--font-heading); }
 .laps :global(table) { width: 100%; min-width: 0; }
 .laps :global(th), .laps :global(td) { width: auto; min-width: 0; height: 30px; padding: 0 8px; background: none; }
 
+/* Five columns fit a phone only if they're small and close together. */
+@media (max-width: 800px) {
+  .laps:has(:global(.gap)) :is(:global(th), :global(td)) { padding: 0 2px; font-size: 0.85rem; }
+}
+
 .close-up { width: 100vw; max-width: none; height: 100dvh; max-height: none; margin: 0; padding: 0; border: 0; border-radius: 0; overflow: hidden; background: var(--night); }
 .close-up > :global(*) { margin: 0; }

@@ -66,7 +66,7 @@ view LapTable(results: List<LapResult>, rival: Ghost?) {
     data_table.column("turns", "Turns", sortable: false),
     data_table.column("links", "Linked", sortable: false),
     data_table.column("seconds", "Time", sortable: false),
-    data_table.column("gap", "To best", sortable: false, has_data: false),
+    data_table.column("gap", "To best", sortable: false, numeric: true, has_data: false),
   ].filter(column => column.field != "gap" or rival is not none)
   live table = data_table.table(results, row => "{row.lap}", @columns)
 

@@ -1,7 +1,7 @@
-import test_tabs { BrowserTab, css }
+import test_tabs { BrowserTab, css, wait }
 import ./driver {
-  drive_hatchling_by_plan, gap_column, give_up, open_title, planned_run, play_frame, start,
-  store_best, text_of,
+  drive_hatchling_by_plan, drive_to_banner, gap_column, give_up, open_title, planned_run,
+  play_frame, start, store_best, text_of,
 }
 import ./game { Game }
 import ./ghost { retimed, text_of_laps }
@@ -52,7 +52,7 @@ test "the gauge, the banners and the column compare with the ghost that was race
     play_frame(tab, edit game, game.lap.stretch().turn)
     done = game.results.size
     if game.phase == :finished {
-      expect tab.texts(css(".banner p"))[1] == "{column[done - 1]} to best"
+      expect tab.texts(css(".lap-figures > span"))[1] == "{column[done - 1]} to best"
     }
 
     // It holds from a finish until the next lap's first checkpoint.
@@ -73,4 +73,39 @@ test "the gauge, the banners and the column compare with the ghost that was race
   tab.click("Drive again")
   drive_hatchling_by_plan(tab)
   expect gap_column(tab) == List.filled(6, "0.0")
+}
+
+const phones = [(320, 568), (360, 700), (568, 320), (800, 360)]
+
+test "the gauge and the column fit a phone either way up, even with a gap of many minutes" {
+  set_time_limit(360s)
+  tab = open_title()
+  _ = store_best_with_gaps(tab, [-2000.0, 0.0, 0.0, 0.0, 0.0, 0.0])
+  start(tab, :hatchling)
+  wait(2800ms)
+  expect text_of(tab, ".to-best strong") == "−12:11.8"
+  drive_to_banner(tab, "Lap 1 in")
+  for (width, height) in phones {
+    tab.resize(width, height)
+    boxes = [".dashboard", ".corner-buttons", ".banner > div", ".pads .left", ".pads .right"].map(
+      part => tab.bounding_box(css(part))
+    )
+    for i, box in boxes {
+      expect box.x + box.width <= F64(width) and not boxes[..i].any(other => other.overlaps(box))
+    }
+
+    expect not tab.overflows_horizontally(css(".dashboard"))
+  }
+
+  // A small window is quicker for Chromium to draw.
+  tab.resize(480, 360)
+  give_up(tab)
+  start(tab, :hatchling)
+  drive_hatchling_by_plan(tab)
+  for (width, height) in phones {
+    tab.resize(width, height)
+    (panel, table) = (tab.bounding_box(css(".laps")), tab.bounding_box(css(".laps table")))
+    expect table.x + table.width <= panel.x + panel.width <= F64(width)
+    expect not tab.overflows_horizontally(css(".panel")) and gap_column(tab)[0] == "−33:20.0"
+  }
 }
