@@ -1,11 +1,17 @@
-import test_tabs { BrowserTab, css }
-import ./driver { drive_hatchling_by_plan, give_up, open_title, planned_run, start, transform_of }
+import test_tabs { BrowserTab, css, role, wait }
+import ./driver {
+  drive_hatchling_by_plan, gap_column, give_up, open_title, planned_run, start, store_best,
+  transform_of,
+}
+import ./ghost { retimed, text_of_laps }
+import ./recording { Recording }
 import ./wording { clock }
 
 with test_tabs
 
-// Not steering for this many frames makes a Hatchling take about 1:50.
+// Not steering for this many frames makes a Hatchling take about 1:50, or 2:10.
 const slow = 230
+const slowest = 430
 
 fn finish_hatchling(tab: BrowserTab, idle_frames: Int = 0) {
   start(tab, :hatchling)
@@ -56,4 +62,131 @@ test "an old page's best has no ghost until it's beaten, and a ghost that's cut 
   // This run ties, and so leaves no ghost either.
   finish_hatchling(tab)
   expect tab.is_visible(best) and not has_ghost(tab, :hatchling)
+}
+
+fn store_run(tab: BrowserTab, best: Game) {
+  store_best(tab, best.breed, best.seconds(), ghost.text_for(best))
+}
+
+test "a run races the best of its start, and doesn't replace a better one from another tab" {
+  set_time_limit(360s)
+  fast = planned_run(:hatchling)
+  first = open_title()
+  store_run(first, planned_run(:hatchling, idle_frames: slowest))
+  start(first, :hatchling)
+  first.press("p")
+
+  second = open_title()
+  finish_hatchling(second)
+  second.close()
+  first.click("Keep driving")
+  wait(800ms)
+  drive_hatchling_by_plan(first, idle_frames: slow)
+  expect gap_column(first)[0] == "−20.0"
+  expect first.is_visible("your best is {clock(fast.seconds())}")
+  expect stored_ghost(first) == ghost.text_for(fast)
+
+  first.click("Drive again")
+  drive_hatchling_by_plan(first)
+  expect gap_column(first) == List.filled(6, "0.0")
+}
+
+test "so does a tab that never heard of the other's best" {
+  set_time_limit(360s)
+  fast = planned_run(:hatchling)
+  tab = open_title()
+  store_run(tab, planned_run(:hatchling, idle_frames: slowest))
+  start(tab, :hatchling)
+  store_best(tab, :hatchling, fast.seconds(), ghost.text_for(fast), is_heard: false)
+  drive_hatchling_by_plan(tab, idle_frames: slow)
+  expect gap_column(tab)[0] == "−20.0" and stored_ghost(tab) == ghost.text_for(fast)
+
+  dragon = planned_run(:dragon)
+  tab.click("Menu")
+  store_best(tab, :dragon, dragon.seconds(), ghost.text_for(dragon), is_heard: false)
+  expect has_ghost(tab, :dragon)
+}
+
+test "two tabs that finish side by side leave one time, and its ghost" {
+  set_time_limit(360s)
+  fast = planned_run(:hatchling)
+  tabs = [open_title(), open_title()]
+  for tab in tabs { start(tab, :hatchling) }
+
+  // They're steered alike, and so tie.
+  var game = Game(:hatchling)
+  while game.phase != :over {
+    key = game.lap.stretch().turn?.name
+    for tab in tabs {
+      if key is some(side) { tab.key_down(side) }
+    }
+
+    wait(100ms)
+    for tab in tabs {
+      if key is some(side) { tab.key_up(side) }
+    }
+
+    game.autoplay(0.1)
+  }
+
+  for tab in tabs {
+    tab.click("Menu")
+    expect tab.is_visible("best {clock(fast.seconds())}") and has_ghost(tab, :hatchling)
+    expect stored_ghost(tab) == ghost.text_for(fast)
+  }
+}
+
+test "a run that's given up, or a ghost of another time or size, is never raced" {
+  (hatchling, dragon) = (planned_run(:hatchling), planned_run(:dragon))
+  tab = open_title()
+  start(tab, :hatchling)
+  wait(3s)
+  give_up(tab)
+  expect tab.stored_keys(:local) == ["dragon-muted"]
+
+  // An old page that's still open can beat a time, and knows nothing of its ghost.
+  store_best(tab, :hatchling, 80.0, ghost.text_for(hatchling))
+  expect tab.is_visible("best 1:20.0") and not has_ghost(tab, :hatchling)
+  store_best(tab, :hatchling, dragon.seconds(), ghost.text_for(dragon))
+  expect not has_ghost(tab, :hatchling)
+}
+
+// A Hatchling of 126 seconds. It keeps a third of its poses, so any real ghost takes more room.
+fn small_ghost() -> Text {
+  laps = retimed(planned_run(:hatchling), [3.0, 5.0, 8.0, 15.0, 30.0, 65.0])
+  text_of_laps(laps.map(lap => Recording {
+    ..lap,
+    poses: lap.poses.chunks(3).map(three => three[0]) + [lap.poses[lap.poses.size - 1]],
+  }))
+}
+
+// Chromium has room for five million characters or so. This leaves about a thousand.
+fn fill_storage(tab: BrowserTab) {
+  used = tab.stored_keys(:local).sum(key => key.size + (tab.stored(:local, key)?.size else 0))
+  tab.store(:local, "filler", "x".repeat(5 * 1024 * 1024 - used - 1000))
+}
+
+test "a best whose ghost has no room keeps its time alone, and the other sizes keep their ghosts" {
+  set_time_limit(360s)
+  (dragon, elder) = (planned_run(:dragon), planned_run(:elder))
+  tab = open_title()
+  tab.resize(480, 360)
+  times = `"hatchling":126,"dragon":` + "{dragon.seconds()},\"elder\":{elder.seconds()}"
+  tab.store(:local, "dragon-records", `{"best_seconds":{` + times + `}}`)
+  tab.store(:local, ghost_key(:hatchling), small_ghost())
+  for best in [dragon, elder] {
+    tab.store(:local, ghost_key(best.breed), ghost.text_for(best))
+  }
+
+  tab.reload()
+  expect Breed.all.map(breed => has_ghost(tab, breed)) == [true, true, true]
+
+  fill_storage(tab)
+  start(tab, :hatchling)
+  drive_hatchling_by_plan(tab)
+  time = tab.texts(css(".totals dd"))[0]
+  expect tab.is_visible("new best, was 2:06.0") and not tab.is_visible(role(:alert))
+  tab.reload()
+  expect tab.is_visible("best {time}") and stored_ghost(tab) is none
+  expect Breed.all.map(breed => has_ghost(tab, breed)) == [false, true, true]
 }

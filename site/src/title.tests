@@ -1,5 +1,7 @@
 import test_tabs { BrowserTab, becomes_true, css, wait }
-import ./driver { drive_hatchling_by_plan, drive_to_banner, open_title, path_of, text_of, transform_of }
+import ./driver {
+  drive_hatchling_by_plan, drive_to_banner, open_title, path_of, text_of, transform_of,
+}
 
 with test_tabs
 
@@ -25,7 +27,7 @@ fn results(tab: BrowserTab) -> Results {
 fn time_of(tab: BrowserTab) -> Text { tab.texts(css(".totals dd"))[0] }
 fn best_times(tab: BrowserTab) -> List<Text> { tab.texts(css(".choice .best")) }
 
-test "the title screen's own run leaves no last dragon and no best time" {
+test "the title screen's own run leaves no last dragon, no best time and no ghost" {
   set_time_limit(360s)
   tab = open_title()
   expect not tab.is_visible(last_dragon)
@@ -36,7 +38,7 @@ test "the title screen's own run leaves no last dragon and no best time" {
   expect not tab.is_visible(last_dragon) and best_times(tab).is_empty()
   expect becomes_true(6s, () => tab.count(css(".portrait")) == 0)
   expect not tab.is_visible(last_dragon) and best_times(tab).is_empty()
-  expect tab.stored(:local, "dragon-records") is none
+  expect tab.stored_keys(:local) == ["dragon-muted"]
 }
 
 test "the last dragon comes back just as it was, and enters no best time" {
