@@ -94,8 +94,19 @@ pub fn play_frame(tab: BrowserTab, edit game: Game, steering: Turn?) {
 }
 
 // Leaves a best time and its ghost in the browser, as another tab would.
-pub fn store_best(tab: BrowserTab, breed: Breed, seconds: F64, ghost_text: Text?, is_heard: Bool = true) {
-  tab.store(:local, "dragon-records", `{"best_seconds":{` + "\"{breed.name}\":{seconds}}}", is_heard: is_heard)
+pub fn store_best(
+  tab: BrowserTab,
+  breed: Breed,
+  seconds: F64,
+  ghost_text: Text?,
+  is_heard: Bool = true,
+) {
+  tab.store(
+    :local,
+    "dragon-records",
+    `{"best_seconds":{` + "\"{breed.name}\":{seconds}}}",
+    is_heard: is_heard,
+  )
   tab.store(:local, "dragon-ghost-{breed.name}", ghost_text, is_heard: is_heard)
 }
 

@@ -50,7 +50,8 @@ class Tab:
 
     def evaluate(self, code):
         # A browser asks only on a page that has been used.
-        answer = self.call("Runtime.evaluate", expression=code, returnByValue=True, userGesture=True)
+        answer = self.call("Runtime.evaluate", expression=code, returnByValue=True, userGesture=True,
+                           awaitPromise=True)
         assert "exceptionDetails" not in answer, answer
         return answer["result"].get("value")
 
@@ -128,7 +129,7 @@ def give_up(*_):
     raise TimeoutError("the page never got there")
 
 
-def main():
+def main(play):
     program = shutil.which("chromium") or shutil.which("google-chrome")
     if not program:
         with open(os.environ["SKIP_FILE"], "w") as reason:
@@ -155,4 +156,4 @@ def main():
 
 
 if __name__ == "__main__":
-    main()
+    main(play)
