@@ -52,6 +52,12 @@ pub type Game {
   // Each lap has its own result, and the latest is just what that lap came to.
   claim every i, row in @results { row.lap == i + 1 and 0 <= row.links <= row.turns }
   claim if @lap.is_finished() { is_result_of(@results[@results.size - 1], @lap) }
+  // Each lap has its own recording, with a time for each checkpoint passed. The last is its result.
+  claim @recordings.size == @lap.track.folds
+  claim @recordings[@recordings.size - 1].splits.size == @lap.progress.passed
+  claim every i, row in @results {
+    @recordings[i].splits.size == row.turns + 2 and identical(@recordings[i].seconds(), row.seconds)
+  }
   // The guide is the old marks, swung round the crease in the middle of the track.
   claim is_copy(@guide, @old_marks, @lap.track.hinge().vector(), @lap.track.stretches.size)
   claim every method { carries_on(old self, self) }
@@ -192,6 +198,18 @@ pub fn Game.step(edit self, steering: Turn?, seconds: F64) {
 
   // The old marks are those of the lap just driven, and stay as they are until the next unfolding.
   claim identical(@old_marks, if unfolds { before.trail.skids } else { old @old_marks })
+
+  // A checkpoint's time is the lap's clock as it's passed, and is never changed afterward.
+  spec current = before.track.folds - 1
+  claim every i in 0..current { identical(@recordings[i], old @recordings[i]) }
+  claim identical(
+    @recordings[current].splits,
+    if @lap.progress.passed > before.progress.passed {
+      old @recordings[current].splits + [@lap.seconds]
+    } else {
+      old @recordings[current].splits
+    },
+  )
 
   @phase_seconds += seconds
   is_time_up = @phase.seconds is some(length) and @phase_seconds >= length

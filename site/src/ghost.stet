@@ -20,12 +20,18 @@ StoredGhost is Json { is_saved = true }
 
 // The ghost of a finished run, unless it took too long to have one.
 pub fn text_for(game: Game) -> Text? {
+  claim (result is none) == (game.seconds() > 3600.0)
+
   if game.seconds() > longest_seconds { return none }
   json.encode(StoredGhost { laps: game.recordings.map(stored) })
 }
 
 // This is none unless the text is a whole run of this size, which took exactly this long.
 pub fn Ghost.from_text(text: Str, breed: Breed, seconds: F64) -> Ghost? {
+  claim if result is some(ghost) {
+    ghost.laps.size == breed.laps and ghost.laps.sum(lap => lap.seconds()) == seconds <= 3600.0
+  }
+
   kept = try json.try_decode<StoredGhost>(text)
   if kept.laps.size != breed.laps or seconds > longest_seconds { return none }
 
@@ -42,14 +48,29 @@ pub fn Ghost.from_text(text: Str, breed: Breed, seconds: F64) -> Ghost? {
 
 // Where to draw it beside this run. It goes by the lap's clock alone, and so stops when that does.
 pub fn Ghost.place_in(self, game: Game) -> Place? {
+  claim (result is none) == (game.phase is :unfolding | :revealing | :over)
+
   if game.phase is not :ready | :driving | :finished { return none }
   @laps[game.lap_number() - 1].place_at(game.lap.seconds)
 }
 
 // The whole run's time minus the ghost's, at the last checkpoint that was passed.
 pub fn Ghost.gap_in(self, game: Game) -> F64 {
+  require @laps.size == game.breed.laps
+  require @laps[game.lap_number() - 1].splits.size == game.lap.track.stretches.size
+
+  // Both clocks are read at the same lap and count of checkpoints, and never by where a car is.
+  spec index = game.lap.track.folds - 1
+  spec count = game.lap.progress.passed
+  claim identical(result, clock_at(game.recordings, index, count) - clock_at(@laps, index, count))
+
   (lap, passed) = (game.lap_number() - 1, game.lap.progress.passed)
   time_at(game.recordings, lap, passed) - time_at(@laps, lap, passed)
+}
+
+spec fn clock_at(laps: [Recording], index: Int, count: Int) -> F64 {
+  at_start = laps[..index].sum(lap => lap.seconds())
+  if count > 0 { at_start + laps[index].splits[count - 1] } else { at_start }
 }
 
 // A run's clock as it passed this many checkpoints of the lap at `index`.

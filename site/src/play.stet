@@ -26,8 +26,8 @@ pub fn start(breed: Breed) {
   claim @mode == :playing and identical(@run, Game(breed))
 
   sound.prepare()
-  @run = Game(breed)
   @rival = records.best_ghost(breed)
+  @run = Game(breed)
   @focus = camera.followed(@focus, @run, 0.0)
   @mode = :playing
   controls.release_pointers()

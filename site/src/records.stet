@@ -24,16 +24,23 @@ pub fn best(breed: Breed) -> F64? { @records.value.best_seconds.get(breed.name) 
 fn ghost_key(breed: Breed) -> Text { "dragon-ghost-{breed.name}" }
 
 pub fn best_ghost(breed: Breed) -> Ghost? {
+  claim if result is some(ghost) {
+    ghost.laps.size == breed.laps and ghost.laps.sum(lap => lap.seconds()) == best(breed)
+  }
+
   // A tab that was frozen may not have heard of another's best.
   @records.read_again()
   Ghost.from_text(try Storage.get(:local, ghost_key(breed)), breed, try best(breed))
 }
 
 pub fn enter(game: Game) {
+  proved require game.is_ending()
+
   (breed, seconds) = (game.breed, game.seconds())
   @records.read_again()
-  @time_to_beat = best(breed)
-  is_best = seconds < (@time_to_beat else F64.infinity())
+  earlier = best(breed)
+  is_best = if earlier is some(time) { seconds < time } else { true }
+  @time_to_beat = earlier
 
   // The beaten ghost goes first, which makes room for the time. The new one has what room is left.
   if is_best { _ = Storage.set(:local, ghost_key(breed), none) }
@@ -42,9 +49,15 @@ pub fn enter(game: Game) {
     it.best_seconds[breed.name] = fastest
   })
 
-  if is_best and ghost.text_for(game) is some(text) {
-    _ = Storage.set(:local, ghost_key(breed), text)
-  }
+  if is_best { keep_ghost(game, earlier) }
+}
+
+// A ghost that the browser has no room for is left out, and its time stands alone.
+fn keep_ghost(game: Game, beaten: F64?) {
+  proved require game.is_ending() and game.results.size == game.breed.laps
+  proved require if beaten is some(time) { game.seconds() < time }
+
+  _ = Storage.set(:local, ghost_key(game.breed), ghost.text_for(game))
 }
 
 pub fn keep_dragon(game: Game, rival: Ghost?) {
