@@ -94,8 +94,25 @@ action by itself. That each kind of frame runs only on its own screen, and that 
 screen, are only tested.
 
 **The last dragon comes back just as you drew it.** It's proved that only a run that's over is kept, that
-it's kept whole, and that it's brought back unchanged. That every finish is kept until the next one, and that
-the picture, the words and the saved file are then the same, are only tested, on Hatchlings.
+it's kept whole, and that it's brought back unchanged, with the ghost that was kept beside it. That every finish
+is kept until the next one, and that the picture, the words, the column and the saved file are then the same,
+are only tested, on Hatchlings.
+
+**The ghost is the run that set your best time.** It's proved that a ghost is stored only for a finished run
+that's faster than the best that was read at its finish, and that one is raced only if it has all of its size's
+laps and they add up to exactly the best time. Only the player's frames enter a best. That the stored text
+reads back as the same run, and that the ghost is then within 4 units of where that car was and jumps where it
+did, are only tested, with generated driving. So are two tabs, a full browser and damaged ghosts. A browser has
+no lock on its storage, so two tabs that finish within a few milliseconds may lose one's time or ghost.
+
+**Racing it changes nothing of your run.** The game's rules are never given the ghost. It's proved that a run
+starts the same with one or without, and that `Game.advance` goes by the steering and the time alone. That the
+page then comes to the same times and the same saved file is only tested.
+
+**The gap compares the same checkpoint of the same lap.** It's proved that a run notes its lap's clock once for
+each checkpoint, as it's passed, and never changes it, and that a lap's last note is its result. The gap is
+proved to take both runs' notes by your lap and your count of checkpoints, and by nothing else. Each lap's own
+gap, and how a gap is written and shown, are only tested.
 
 **Staying on the page costs nothing of your run.** It's proved that any run can be paused until its
 pull-back, and that neither pausing nor resuming changes the run. When the browser asks, that its question
@@ -122,20 +139,21 @@ and that no mark is rubbed out during a lap. The test for paper is itself only t
 model of where the paper lies, and so is that a drift on the paper does leave a mark.
 
 The proofs are about calls that return, so they don't rule out a panic. The handling, the camera, the
-controls, the records and all that's drawn are only tested. Page tests play six-lap runs by the keys, and
+controls, the best times and all that's drawn are only tested. Page tests play six-lap runs by the keys, and
 read back the figures and the drawing. One does so in Chromium, and then zooms, drags, pinches and closes
-"Look closer". A test drives a lap with the sound on, but nobody has listened to it.
+"Look closer". A script finishes all three sizes, and races the Elder's ghost to its end. A test drives a lap
+with the sound on, but nobody has listened to it.
 
 ## The code
 
-It's all in site/src, apart from one test script in site/test.
+It's all in site/src, apart from two test scripts in site/test.
 
 | Part | Files |
 |-|-|
-| The rules, with no vars or views | `turns`, `track`, `stretch`, `progress`, `car`, `lap`, `skids`, `game`, on `grid` and `vector` |
+| The rules, with no vars or views | `turns`, `track`, `stretch`, `progress`, `car`, `lap`, `skids`, `recording`, `game`, `ghost`, on `grid` and `vector` |
 | Working out what to show and play | `camera`, `outlines`, `portrait`, `keepsake`, `wording`, `tune` |
 | State | `play`, `controls`, `records`, `sound` |
-| Views | `app`, `title`, `scene`, `scenery`, `dashboard`, `pads`, `finale` |
+| Views | `app`, `title`, `scene`, `scenery`, `dashboard`, `gap`, `pads`, `finale` |
 | Lemmas | `proofs/track` |
 | Helpers for tests | `driver`, which plays the page, and `surveyor`, the plain model of the paper |
 

@@ -11,7 +11,7 @@ const checkpoint_reach = F64(post_distance) + 10.0
 pub type Ghost { pub readonly laps: List<Recording> }
 
 // Each number of a pose is kept as its change from the pose before, which takes two digits or so.
-// An hour's ghost is then under a megabyte, and a browser has room for about five.
+// An hour's ghost then takes a megabyte at most, and a browser has room for about five.
 data StoredLap { splits: List<F64>, ms: List<i32>, x: List<i32>, y: List<i32>, degrees: List<i32> }
 StoredLap is Json
 
