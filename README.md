@@ -26,7 +26,12 @@ so they do nothing on a Russian one. The arrows and Esc work on all.
   faster. Any other corner ends the chain, and so does leaving the paper. Each lap starts a new one.
 - A drift tightens or opens by itself to hold the line, so your job is the timing.
 - There's a checkpoint between every two corners. A car that strays far from its stretch, or turns
-  round, is put back at its last checkpoint while the clock runs.
+  round, is lost. It's put "Back on the paper": on the center line, as near as it can be to where it was
+  lost, and facing the way that the track runs there. It stands for 0.9 seconds while the clock runs, and
+  then starts from rest. No mark joins the two places.
+- That spot is always on the stretch that it was driving, even if other paper is nearer. A car that went
+  past its next checkpoint outside the posts is put one unit short of it, and still has to drive through.
+- Since a lost car keeps its ground, even one that's never steered gets to the finish in the end.
 - A run is 6, 8 or 10 laps, and lap *n* has 2ⁿ − 1 turns. Each lap begins at the same start line.
 - The guide is the last lap's marks only. The mat takes no marks, so mistakes leave gaps in the dragon.
   A mark needs both rear tires on the paper, so even a linked corner can have a gap where the tail hung
@@ -57,6 +62,7 @@ A run that sets the best time for its size leaves a ghost, which the browser kee
   which another tab may have changed.
 - **A best that took over an hour, or whose ghost the browser has no room for, keeps its time alone.** The
   ghost of the time that it beat is never raced again.
+- A best from when a lost car went back to its last checkpoint still stands, and its ghost still jumps there.
 - A best time from before there were ghosts has none until it's beaten. A stored ghost that can't be read, or
   doesn't fit its size or its time, is ignored. With no ghost there's no gauge or column.
 
