@@ -1,5 +1,9 @@
+import codec
+import sha256 { sha256 }
 import test_tabs { BoundingBox, BrowserTab, css, open_tab, role, wait }
-import ./driver { drive_hatchling_by_plan, drive_until, numbers, path_of, start_run, text_of }
+import ./driver {
+  drive_hatchling_by_plan, drive_until, numbers, open_title, path_of, start, start_run, text_of,
+}
 
 with test_tabs
 
@@ -61,6 +65,22 @@ test "the last lap ends on the whole dragon in skids, with a row for each lap" {
   expect tab.texts(css(".totals dd")) == totals
   tab.click("Drive again")
   expect text_of(tab, "h1") == "Lap 1 of 6" and tab.count(css(".portrait")) == 0
+}
+
+// These figures are from the page as it was when a lost car went back to its last checkpoint.
+test "a run that's never lost has the results and the saved file that it always had" {
+  set_time_limit(360s)
+  tab = open_title()
+  start(tab, :hatchling)
+  drive_hatchling_by_plan(tab)
+  expect tab.texts(css(".laps tbody tr")) == [
+    "1 1 1 0:02.2", "2 3 3 0:04.0", "3 7 7 0:07.0", "4 15 15 0:12.4", "5 31 31 0:21.8",
+    "6 63 62 0:40.6",
+  ]
+
+  tab.click("Save")
+  expect tab.downloads().map(file => codec.hex(sha256(file.text())))
+    == ["fde7fb57768e0520b4dd27788fb09197fba7a744a2f665bbbfc333d818e946b1"]
 }
 
 test "a run's time is kept only if it's the best for its size" {

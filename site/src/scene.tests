@@ -107,6 +107,26 @@ test "where the best run was put back, the ghost jumps and stands, at any frame 
   expect 0.9 <= F64(seen.count(position => position == checkpoint)) * frame <= 1.0
 }
 
+// The page stored this when a lost car went back to its last checkpoint. It's a Hatchling that ran
+// straight off the first corner of lap 1, and was lost at 0:02.0.
+const checkpoint_ghost: [u8] = embed "golden/checkpoint_ghost.json"
+
+test "an older page's best is still shown and raced, and its ghost jumps to the corner's start" {
+  set_time_limit(120s)
+  tab = open_title()
+  store_best(tab, :hatchling, 90.8166666666645, checkpoint_ghost.utf8_lossy())
+  tab.reload()
+  expect tab.is_visible("best 1:30.8")
+
+  start(tab, :hatchling)
+  wait(3700ms)
+  expect distance(drawn(tab, ".ghost").position, Vector { x: 262.0 }) < 4.0
+  for _ in 0..9 {
+    wait(100ms)
+    expect transform_of(tab, ".ghost") == "translate(100 0) rotate(0.0)"
+  }
+}
+
 test "the ghost stands through a pause, drives on while the car is lost, and waits at the finish" {
   set_time_limit(360s)
   best = planned_run(:hatchling)
