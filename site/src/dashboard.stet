@@ -50,7 +50,7 @@ view Banner(game: Game, rival: Ghost?) {
       <p>{advice(game.lap_number())}</p>
     </div>
     :driving => if game.lap.restart_wait > 0.0 {
-      <div><h2>"Back to your last checkpoint"</h2></div>
+      <div><h2>"Back on the paper"</h2></div>
     }
     :finished => <div>
       <h2>"Lap {game.lap_number()} in {clock(game.lap.seconds)}"</h2>

@@ -66,8 +66,11 @@ test "a car that misses the corner is put back, with its checkpoints as they wer
   set_time_limit(120s)
   tab = start_run()
   expect becomes_true(6s, () => tab.count(css(".car.waiting")) == 1)
-  expect tab.is_visible("Back to your last checkpoint") and tab.is_visible("1 of 3 checkpoints")
-  expect transform_of(tab, ".car") == "translate(100 0) rotate(0.0)"
+  expect tab.is_visible("Back on the paper") and tab.is_visible("1 of 3 checkpoints")
+  expect tab.texts(role(:timer)) == ["0:02.0"]
+
+  // This is 58.6 degrees round a circle of radius 100, whose center is (100, -100).
+  expect transform_of(tab, ".car") == "translate(185.4 -47.9) rotate(-58.6)"
 
   // The clock runs while it waits.
   lost_at = seconds_in(tab.texts(role(:timer))[0])

@@ -8,9 +8,10 @@ fn read_back(game: Game) -> List<Recording>? {
   Ghost.from_text(text_of(game), game.breed, game.seconds())?.laps
 }
 
-// A Hatchling that isn't steered until its clock has reached `seconds`.
+// An Elder that isn't steered until its clock has reached `seconds`. A smaller size would have
+// finished by itself long before an hour.
 fn finished_after_idling(seconds: F64) -> Game {
-  var game = Game(:hatchling)
+  var game = Game(:elder)
   while game.seconds() < seconds { game.advance(none, 0.1) }
   while not game.is_ending() { game.autoplay(0.1) }
   game
@@ -38,7 +39,7 @@ test "however a run is driven, its ghost reads back" (slips: List<(Turn?, u8)>) 
 }
 
 test "a run of up to an hour has a ghost, and a longer one doesn't" {
-  (under, over) = (finished_after_idling(3500.0), finished_after_idling(3530.0))
+  (under, over) = (finished_after_idling(2900.0), finished_after_idling(2940.0))
   expect 3570.0 < under.seconds() < 3600.0 < over.seconds() < 3630.0
   expect read_back(under) == under.recordings and text_for(over) is none
 }

@@ -12,8 +12,12 @@ import ./vector { Vector }
 const paper_reach = F64(paper_width) / 2.0 + 4.0
 const lost_distance = 92.0
 
-// A lost car is put back at its last checkpoint, and waits there this many seconds.
+// A lost car is put back on the center line, and waits there this many seconds.
 const restart_seconds = 0.9
+
+// It's put at least this far short of its next checkpoint. That counts only when it's crossed from
+// behind, in whole units, so a car that stood right on the line could never pass it.
+const least_run_up = 1.0
 
 // A corner is linked if the car drifts at least this share of it, and stays on the paper.
 const least_drift = 0.4
@@ -46,7 +50,7 @@ pub type Lap {
   claim every method {
     @route == old @route + [move_between(old @car, @car)]
       or (@route == old @route
-        and (identical(@car, old @car) or identical(@car, Car.parked_at(old @stretch().start))))
+        and (identical(@car, old @car) or is_parked_near(@car, old @car.position, old @stretch())))
   }
   claim every method {
     identical(@track, old @track) and @progress.passed >= old @progress.passed
@@ -71,6 +75,13 @@ fn CornerSoFar.is_linked(self) -> Bool { not @has_left_paper and @drifted >= lea
 
 spec fn move_between(before: Car, after: Car) -> Move {
   Move { from: Point.nearest(before.position), to: Point.nearest(after.position) }
+}
+
+// Whether a car is at rest on this stretch's center line and faces along it, as near to `lost` as
+// it can be with a unit of the stretch still to drive.
+spec fn is_parked_near(car: Car, lost: Vector, stretch: Stretch) -> Bool {
+  along = min(stretch.distance_along(lost), stretch.length() - 1.0)
+  identical(car, Car { position: stretch.point_at(along), course: stretch.angle_at(along) })
 }
 
 pub fn Lap.new(take track: Track) -> Lap {
@@ -145,9 +156,9 @@ pub fn Lap.step(edit self, steering: Turn?, seconds: F64) {
     @progress.passed == before
   }
 
-  // A lost car goes back to the start of its own stretch, whichever stretch it's nearest to.
+  // A lost car goes back onto its own stretch, whichever stretch it's nearest to.
   claim if is_put_back {
-    identical(@car, Car.parked_at(@track.stretches[before].start)) and @restart_wait == 0.9
+    is_parked_near(@car, old @car.position, @track.stretches[before]) and @restart_wait == 0.9
   }
 
   // It stands there until its wait has run down, and nothing else starts a wait.
@@ -185,7 +196,9 @@ pub fn Lap.step(edit self, steering: Turn?, seconds: F64) {
   if @restart_wait > 0.0 {
     @restart_wait -= seconds
   } else if @is_lost() {
-    @car = Car.parked_at(@stretch().start)
+    stretch = @stretch()
+    along = min(stretch.distance_along(@car.position), stretch.length() - least_run_up)
+    @car = Car { position: stretch.point_at(along), course: stretch.angle_at(along) }
     @restart_wait = restart_seconds
     @trail.lift()
   } else {

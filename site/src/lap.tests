@@ -40,11 +40,11 @@ test "a sloppy driver still finishes, but links fewer corners and takes longer" 
   expect sloppy.seconds > 1.5 * tidy.seconds
 }
 
-test "the car doesn't get round by itself, or with one key held" {
+test "the car doesn't get round without being lost, by itself or with one key held" {
   for (steering, reached) in [(none, 1), (some(Turn.right), 1), (some(Turn.left), 3)] {
     var lap = Lap(Track(4))
     drive_to(edit lap, 1)
-    hold(edit lap, steering, 30.0)
+    while not lap.is_lost() and not lap.is_finished() { lap.step(steering, tick) }
     expect lap.progress.passed == reached
   }
 }
@@ -64,7 +64,7 @@ test "a chain of drifts is faster, and leaving the paper ends it" {
 // The fourth track's eighth stretch nearly touches its twelfth.
 test "a car that runs wide onto a later stretch stays with its own, and is put back on it" {
   var lap = Lap(Track(4))
-  (own, later) = (lap.track.stretches[7], lap.track.stretches[11])
+  later = lap.track.stretches[11]
   drive_to(edit lap, 7)
 
   var has_been_on_later = false
@@ -77,9 +77,14 @@ test "a car that runs wide onto a later stretch stays with its own, and is put b
     }
   }
 
+  // Its own corner is a circle of radius 100 round this point, and is further off than the other.
+  (pivot, lost) = (Vector { x: -300.0, y: -300.0 }, lap.car.position)
+  spot = pivot + Vector.toward((lost - pivot).angle()) * 100.0
+  expect later.distance_from(lost) < (spot - lost).length()
+
   lap.step(none, tick)
   expect has_been_on_later and lap.progress.passed == 7
-  expect lap.car.position == own.start.center.vector() and lap.car.speed == 0.0
+  expect (lap.car.position - spot).length() < 1e-6 and lap.car.speed == 0.0
 }
 
 // Steers as it's told, and then tries to finish by holding each corner's key.
@@ -112,14 +117,15 @@ test "a car that has turned round doesn't circle for ever" {
 test "the clock runs while a lost car is put back, and the car waits whatever is pressed" {
   var lap = Lap(Track(1))
   while not lap.is_lost() { lap.step(none, tick) }
-  lost_at = lap.seconds
+  lap.step(none, tick)
+  (lost_at, parked) = (lap.seconds, lap.car)
 
   hold(edit lap, :left, 0.85)
   expect lap.seconds.is_near(lost_at + 0.85, 1e-6)
-  expect lap.car == Car { position: Vector { x: 100.0, y: 0.0 }, course: 0.0 }
+  expect lap.car == Car { position: parked.position, course: parked.course }
 
   hold(edit lap, :left, 0.1)
-  expect lap.seconds.is_near(lost_at + 0.95, 1e-6) and lap.car.position.x > 100.0
+  expect lap.seconds.is_near(lost_at + 0.95, 1e-6) and lap.car.position.x > parked.position.x
 }
 
 test "the clock stops at the finish" {

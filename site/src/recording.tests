@@ -60,6 +60,11 @@ test "so has the longest lap's, at the highest speeds" {
   expect F64(recording.poses.size) < 20.1 * recording.seconds()
 }
 
+// A recording has each position to the nearest half unit.
+pub fn as_recorded(position: Vector) -> Vector {
+  Vector { x: (position.x * 2.0).round(), y: (position.y * 2.0).round() } / 2.0
+}
+
 test "a car that was put back jumps and waits, and at no moment is partway" {
   (recording, steps) = driven(3, 1.0 / each(120.0, 144.0), [(none, 255)])
   jump = steps.find_where(step => step.is_waiting) else panic("it wasn't put back")
@@ -71,7 +76,7 @@ test "a car that was put back jumps and waits, and at no moment is partway" {
   arrival = places.find(places[places.size - 1]) else panic("it never arrived")
   expect 100 < arrival <= 110
   expect places[..arrival].all(place => (place.position - lost.place.position).length() < 4.0)
-  expect places[arrival..].all(place => place.position == parked.place.position)
+  expect places[arrival..].all(place => place.position == as_recorded(parked.place.position))
 }
 
 test "a recording starts on the start line, and waits at the finish" {
@@ -83,12 +88,16 @@ test "a recording starts on the start line, and waits at the finish" {
   expect (finish.position - steps[steps.size - 1].place.position).length() < 0.5
 }
 
-test "a lap that's left running stops growing after an hour, and still has its checkpoints" {
-  var game = Game(:hatchling)
-  while game.lap.seconds <= 3600.0 { game.advance(none, 0.1) }
-  count = game.recordings[0].poses.size
+test "a lap that drags on stops growing after an hour, and still has its checkpoints" {
+  var game = Game(:elder)
+  while not game.is_last_lap() { game.autoplay(0.1) }
+
+  // It takes steering against every corner to make even the longest lap last this long.
+  while game.lap.seconds <= 3600.0 { game.advance(game.lap.stretch().turn?.swapped(), 0.1) }
+  count = game.recordings[9].poses.size
   for _ in 0..100 { game.advance(none, 0.1) }
   while game.phase == :driving { game.autoplay(0.1) }
-  expect game.recordings[0].poses.size == count
-  expect game.recordings[0].splits.size == 3 and game.recordings[0].seconds() == game.seconds()
+  recording = game.recordings[9]
+  expect recording.poses.size == count
+  expect recording.splits.size == 1025 and recording.seconds() == game.lap.seconds
 }

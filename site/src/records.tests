@@ -10,8 +10,11 @@ import ./wording { clock }
 with test_tabs
 
 // Not steering for this many frames makes a Hatchling take about 1:50, or 2:10.
-const slow = 230
-const slowest = 430
+const slow = 430
+const slowest = 770
+
+// The first of those starts to steer in lap 3, and the second in lap 4.
+const slow_to_slowest: List<Text> = ["0.0", "0.0", "−5.8", "−15.1", "0.0", "0.0"]
 
 fn finish_hatchling(tab: BrowserTab, idle_frames: Int = 0) {
   start(tab, :hatchling)
@@ -82,7 +85,7 @@ test "a run races the best of its start, and doesn't replace a better one from a
   first.click("Keep driving")
   wait(800ms)
   drive_hatchling_by_plan(first, idle_frames: slow)
-  expect gap_column(first)[0] == "−20.0"
+  expect gap_column(first) == slow_to_slowest
   expect first.is_visible("your best is {clock(fast.seconds())}")
   expect stored_ghost(first) == ghost.text_for(fast)
 
@@ -99,7 +102,7 @@ test "so does a tab that never heard of the other's best" {
   start(tab, :hatchling)
   store_best(tab, :hatchling, fast.seconds(), ghost.text_for(fast), is_heard: false)
   drive_hatchling_by_plan(tab, idle_frames: slow)
-  expect gap_column(tab)[0] == "−20.0" and stored_ghost(tab) == ghost.text_for(fast)
+  expect gap_column(tab) == slow_to_slowest and stored_ghost(tab) == ghost.text_for(fast)
 
   dragon = planned_run(:dragon)
   tab.click("Menu")

@@ -5,7 +5,7 @@ import ./driver {
 }
 import ./game { Phase }
 import ./ghost
-import ./recording { Place }
+import ./recording { Place, as_recorded }
 import ./vector { Vector, wrapped }
 import ./wording
 
@@ -65,8 +65,8 @@ test "the same keys again keep the ghost level with the car, and draw the same d
 }
 
 // A Hatchling at 60 frames a second, which runs wide at lap 4's third corner. It also returns the
-// lap's clock when it was put back, and where it was just before.
-fn best_with_a_put_back() -> (Game, F64, Vector) {
+// lap's clock when it was put back, where it was just before, and where it was put.
+fn best_with_a_put_back() -> (Game, F64, Vector, Vector) {
   var game = Game(:hatchling), lost = Vector {}
   while game.lap_number() < 4 or game.lap.progress.passed < 3 { game.autoplay(1.0 / 60.0) }
   while game.lap.restart_wait <= 0.0 {
@@ -74,15 +74,14 @@ fn best_with_a_put_back() -> (Game, F64, Vector) {
     game.advance(none, 1.0 / 60.0)
   }
 
-  put_back_at = game.lap.seconds
+  (put_back_at, spot) = (game.lap.seconds, as_recorded(game.lap.car.position))
   while not game.is_ending() { game.autoplay(1.0 / 60.0) }
-  (game, put_back_at, lost)
+  (game, put_back_at, lost, spot)
 }
 
 test "where the best run was put back, the ghost jumps and stands, at any frame rate" {
   set_time_limit(360s)
-  (best, put_back_at, lost) = best_with_a_put_back()
-  checkpoint = best.lap.track.stretches[3].start.center.vector()
+  (best, put_back_at, lost, spot) = best_with_a_put_back()
   tab = race(best)
   var game = Game(:hatchling)
   drive_to(tab, edit game, 4, :driving)
@@ -97,14 +96,14 @@ test "where the best run was put back, the ghost jumps and stands, at any frame 
   })
 
   frame = F64(pause.ms()) / 1000.0
-  jump = seen.find(checkpoint) else panic("it never stood at the checkpoint")
+  jump = seen.find(spot) else panic("it never stood at the spot")
   expect (F64(jump + 1) * frame).is_near(0.5, frame + 0.03)
-  expect distance(seen[jump - 1], lost) < 200.0 * frame + 4.0 and distance(lost, checkpoint) > 90.0
+  expect distance(seen[jump - 1], lost) < 200.0 * frame + 4.0 and distance(lost, spot) > 90.0
   for i in 1..seen.size {
     expect i == jump or distance(seen[i - 1], seen[i]) < 345.0 * frame
   }
 
-  expect 0.9 <= F64(seen.count(position => position == checkpoint)) * frame <= 1.0
+  expect 0.9 <= F64(seen.count(position => position == spot)) * frame <= 1.0
 }
 
 // The page stored this when a lost car went back to its last checkpoint. It's a Hatchling that ran
@@ -158,7 +157,7 @@ test "the ghost stands through a pause, drives on while the car is lost, and wai
   }
 
   seconds_lost = game.recordings[4].splits[7] - best.recordings[4].splits[7]
-  expect has_crossed_later and has_waited and seconds_lost > 2.0
+  expect has_crossed_later and has_waited and seconds_lost.is_near(1.76, 0.01)
   expect text_of(tab, ".to-best strong") == wording.gap(seconds_lost)
 
   finish = game.lap.track.stretches[32].end.center.vector()
