@@ -1,5 +1,6 @@
 import random
 import ./surveyor
+import ./vector { wrapped }
 
 const tick = 1.0 / 120.0
 
@@ -126,6 +127,99 @@ test "the clock runs while a lost car is put back, and the car waits whatever is
 
   hold(edit lap, :left, 0.1)
   expect lap.seconds.is_near(lost_at + 0.95, 1e-6) and lap.car.position.x > parked.position.x
+}
+
+// Puts a lost car back, and checks the spot against a search of the surveyor's center line.
+fn expect_a_fair_put_back(edit lap: Lap) {
+  (lost, index) = (lap.car.position, lap.progress.passed)
+  line = surveyor.center_line(lap.track.turns, index)
+  least = line.map(point => (point - lost).length()).min() else panic("there's no line")
+  last_allowed = line.count(point => (point - line[line.size - 1]).length() >= 1.0) - 1
+
+  lap.step(none, tick)
+  expect lap.progress.passed == index and lap.restart_wait == 0.9 and lap.car.speed == 0.0
+  expect lap.is_on_paper() and not lap.is_lost()
+
+  // The line's points are up to 0.16 apart. If several are equally near, any of them will do.
+  expect any i, point in line {
+    at = min(i, last_allowed)
+    (point - lost).length() < least + 1e-9
+      and (lap.car.position - line[at]).length() < 0.16
+      and wrapped(lap.car.nose() - (line[at + 1] - line[at]).angle()).abs() < 0.003
+  }
+}
+
+// Whether holding its stretch's key takes the car through its next checkpoint, all on the paper.
+fn drives_on(take lap: Lap) -> Bool {
+  (index, deadline) = (lap.progress.passed, lap.seconds + 3.0)
+  while lap.progress.passed == index and lap.is_on_paper() and lap.seconds < deadline {
+    lap.step(lap.stretch().turn, tick)
+  }
+
+  lap.progress.passed == index + 1
+}
+
+test "wherever a car is lost, it's put at the nearest spot of its stretch, and can be driven on" {
+  set_time_limit(120s)
+
+  // The fifth track has both straights, and a left and a right from each of the four headings.
+  var arrived = Lap(Track(5))
+  drive_to(edit arrived, each(0..33))
+  stretch = arrived.stretch()
+  for x in -200..=200 by 50 {
+    for y in -200..=200 by 50 {
+      // It faces backward, and so is lost even where it hasn't strayed.
+      var lap = copy arrived
+      lap.car.position = stretch.end.center.vector() + Vector { x: F64(x), y: F64(y) }
+      lap.car.course = stretch.angle_at(stretch.distance_along(lap.car.position)) + 3.0
+      expect_a_fair_put_back(edit lap)
+      expect drives_on(lap)
+    }
+  }
+}
+
+test "so it is after any steering, and no corner in which it left the paper is linked" (
+  moves: List<(Turn?, u8)>,
+) {
+  var lap = Lap(Track(4)), left_paper_in: Int? = none
+  for (steering, length) in moves {
+    for _ in 0..2 * Int(length) {
+      if lap.is_finished() { return }
+      (index, links) = (lap.progress.passed, lap.links)
+      if not lap.is_on_paper() { left_paper_in = index }
+      if lap.is_lost() {
+        expect_a_fair_put_back(edit lap)
+        expect drives_on(lap)
+      }
+
+      lap.step(steering, tick)
+      if left_paper_in == index { expect lap.links == links and lap.chain == 0 }
+    }
+  }
+}
+
+test "a car that goes past a checkpoint outside its posts is put just short, and drives through" {
+  // The first track's checkpoints are (100, 0), then (200, -100), and the finish at (200, -170).
+  (index, lost, spot) = each(
+    (0, Vector { x: 170.0, y: 70.0 }, Vector { x: 99.0, y: 0.0 }),
+    (1, Vector { x: 270.0, y: -170.0 }, Vector { x: 200.0, y: -99.0 }),
+    (2, Vector { x: 270.0, y: -240.0 }, Vector { x: 200.0, y: -169.0 }),
+  )
+  var lap = Lap(Track(1))
+  drive_to(edit lap, index)
+  lap.car.position = lost
+  steering = each(some(Turn.left), none, some(Turn.right))
+  hold(edit lap, steering, 0.9)
+  expect lap.progress.passed == index and (lap.car.position - spot).length() < 0.01
+
+  hold(edit lap, steering, 0.1)
+  expect lap.progress.passed == index + 1
+}
+
+test "a car is never stuck being put back, even if it's not steered, or one key is held" {
+  var lap = Lap(Track(6))
+  hold(edit lap, each(some(Turn.left), none, some(Turn.right)), 210.0)
+  expect lap.is_finished() and lap.seconds > 4.0 * driven_by_hand(6, 0.0).seconds
 }
 
 test "the clock stops at the finish" {

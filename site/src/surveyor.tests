@@ -33,6 +33,22 @@ fn Piece.has(self, point: Vector) -> Bool {
   ahead >= -1e-6 and outward >= -1e-6 and (radius - 100.0).abs() <= 36.000001
 }
 
+// The center line of the stretch at `index`, as 1,001 evenly spaced points from end to end. The
+// start and finish lines are 30 in from the ends of the strip.
+pub fn center_line(turns: [Turn], index: Int) -> List<Vector> {
+  Piece { origin, forward, turn } = pieces(turns)[index]
+  inward = Vector { x: forward.y, y: -forward.x } * if turn == :left { 1.0 } else { -1.0 }
+  List.filled_by(1001, i => {
+    share = F64(i) / 1000.0
+    angle = (90.0 * share).to_radians()
+    if turn is none {
+      origin + forward * (70.0 * share + if index == 0 { 30.0 } else { 0.0 })
+    } else {
+      origin + (forward * angle.sin() + inward * (1.0 - angle.cos())) * 100.0
+    }
+  })
+}
+
 // The stretches whose paper is under this point.
 pub fn stretches_at(point: Vector, turns: [Turn]) -> List<Int> {
   var found = List<Int>()
