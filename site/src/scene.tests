@@ -1,11 +1,12 @@
 import test_tabs { BrowserTab, css, wait }
 import ./driver {
-  drive_hatchling_by_plan, gap_column, numbers, open_title, planned_run, play_frame, start,
+  drive_hatchling_by_plan, gap_column, numbers, open_title, path_of, planned_run, play_frame, start,
   store_best, text_of, transform_of,
 }
 import ./game { Phase }
 import ./ghost
 import ./recording { Place, as_recorded }
+import ./turns { Turn }
 import ./vector { Vector, wrapped }
 import ./wording
 
@@ -30,6 +31,119 @@ fn drive_to(tab: BrowserTab, edit game: Game, lap: Int, phase: Phase) {
   while game.lap_number() != lap or game.phase != phase {
     play_frame(tab, edit game, game.lap.stretch().turn)
   }
+}
+
+fn is_standing(tab: BrowserTab) -> Bool { text_of(tab, ".banner") == "Back on the paper" }
+
+fn hold_until_put_back(tab: BrowserTab, edit game: Game, steering: Turn?) {
+  while not is_standing(tab) { play_frame(tab, edit game, steering) }
+}
+
+// The first corner is a left that sets off east from (100, 0).
+fn round_first_corner(degrees: F64) -> Place {
+  angle = degrees.to_radians()
+  position = Vector { x: 100.0 + 100.0 * angle.sin(), y: -100.0 + 100.0 * angle.cos() }
+  Place { position, nose: -angle }
+}
+
+// Whether it's at this place, to within a degree both round the corner and of its direction.
+fn is_at(found: Place, wanted: Place) -> Bool {
+  distance(found.position, wanted.position) < 1.75
+    and wrapped(found.nose - wanted.nose).to_degrees().abs() < 1.0
+}
+
+test "holding right is put back 25 degrees round the first corner, and then left finishes the lap" {
+  set_time_limit(120s)
+  tab = open_title()
+  start(tab, :hatchling)
+  var game = Game(:hatchling)
+  hold_until_put_back(tab, edit game, :right)
+  expect is_at(drawn(tab, ".car"), round_first_corner(25.0))
+
+  while is_standing(tab) { play_frame(tab, edit game, :left) }
+  while game.phase == :driving {
+    play_frame(tab, edit game, if game.lap.progress.passed == 1 { :left } else { none })
+    expect not is_standing(tab)
+  }
+
+  expect tab.is_visible("0 of 1 turn linked")
+}
+
+// The length of each straight piece of this lap's tire marks.
+fn mark_pieces(tab: BrowserTab) -> List<F64> {
+  var lengths = List<F64>()
+  for i in 1..=tab.count(css(".fresh path")) {
+    for line in path_of(tab, ".fresh path:nth-of-type({i})").split('M') {
+      points = numbers(line).chunks(2).map(pair => Vector { x: pair[0], y: pair[1] })
+      for at in 1..points.size { lengths.push(distance(points[at - 1], points[at])) }
+    }
+  }
+
+  lengths
+}
+
+test "holding left in lap 2 is put back 48 degrees round the red corner, with no chain or mark" {
+  set_time_limit(120s)
+  tab = open_title()
+  start(tab, :hatchling)
+  var game = Game(:hatchling)
+  drive_to(tab, edit game, 2, :ready)
+  hold_until_put_back(tab, edit game, :left)
+
+  // That corner is a right that sets off west from (100, -200).
+  angle = 48.0.to_radians()
+  position = Vector { x: 100.0 - 100.0 * angle.sin(), y: -300.0 + 100.0 * angle.cos() }
+  expect is_at(drawn(tab, ".car"), Place { position, nose: 228.0.to_radians() })
+  expect text_of(tab, ".chain strong") == "×0"
+
+  // The marks begin again as it drives off. One across the jump would be over 90 long.
+  before = mark_pieces(tab).size
+  while game.phase == :driving { play_frame(tab, edit game, :left) }
+  expect mark_pieces(tab).size > before > 0 and mark_pieces(tab).all(length => length < 16.0)
+  expect tab.is_visible("2 of 3 turns linked")
+}
+
+test "a pause while the car stands in lap 6 keeps its spot, and the rest of its 0.9 seconds" {
+  set_time_limit(360s)
+  tab = open_title()
+  start(tab, :hatchling)
+  var game = Game(:hatchling)
+  drive_to(tab, edit game, 6, :ready)
+  hold_until_put_back(tab, edit game, none)
+  spot = drawn(tab, ".car")
+  expect is_at(spot, round_first_corner(59.0))
+
+  wait(300ms)
+  tab.press("p")
+  wait(10s)
+  tab.click("Keep driving")
+  wait(800ms)
+  expect text_of(tab, "h1") == "Lap 6 of 6" and drawn(tab, ".car") == spot
+  for _ in 0..5 {
+    wait(100ms)
+    expect is_standing(tab) and drawn(tab, ".car") == spot
+  }
+
+  wait(100ms)
+  expect not is_standing(tab) and 0.0 < distance(drawn(tab, ".car").position, spot.position) < 2.0
+}
+
+test "a ghost jumps to the spot 59 degrees round, stands there with the car, and is never between" {
+  set_time_limit(120s)
+  tab = race(planned_run(:hatchling, idle_frames: 40))
+  wait(3500ms)
+  tab.set_frame_rate(100)
+  seen = List.filled_by(110, _ => {
+    wait(10ms)
+    (drawn(tab, ".ghost"), drawn(tab, ".car"))
+  })
+
+  // Until they're lost, both run straight along y = 0.
+  spot = round_first_corner(59.0)
+  jump = seen.find_where(((_, car)) => is_at(car, spot)) else panic("it wasn't put back")
+  expect 20 < jump < 25
+  expect seen[..jump].all(((pale, _)) => pale.position.y == 0.0 and pale.position.x > 230.0)
+  expect seen[jump..].all(((pale, car)) => is_at(pale, spot) and is_at(car, spot))
 }
 
 test "the same keys again keep the ghost level with the car, and draw the same dragon" {
