@@ -82,9 +82,15 @@ which counts for nothing. The car's position is rounded to a whole unit for this
 wide. It's proved too that a lap isn't finished, and has no result, until all have been counted.
 
 **Where the track nearly touches itself, progress stays with the stretch being driven.** The same
-proof covers this, since progress is that count. It's also proved that a lost car is parked at the start
-of its own stretch. How it's parked, deciding when a car is lost, that another stretch's paper counts as
-mat, and that no other paper runs between a checkpoint's posts are only tested.
+proof covers this, since progress is that count. Deciding when a car is lost, that another stretch's paper
+counts as mat, and that no other paper runs between a checkpoint's posts are only tested.
+
+**A car that's put back is on the paper, faces forward, and can be driven on.** It's proved that a lost car
+is put at rest, that its spot is worked out from its own stretch and where it was lost alone, and that this
+changes no count of checkpoints or links. That the spot is the nearest on the center line, that the car faces
+along it, and that it can then pass its next checkpoint are only tested, against a plain model of the paper,
+from all round every kind of stretch and with generated driving. So is that a run that's never lost has the
+results and the saved file that it had before this rule, on one Hatchling, and that an older ghost is still raced.
 
 **A run goes on as it should.** It's proved that `Game.advance`, which the page calls for each frame,
 plays that time out in short, equal steps with the steering that it's given, and does nothing else. The
