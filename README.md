@@ -68,93 +68,71 @@ A run that sets the best time for its size leaves a ghost, which the browser kee
 
 ## The rules that it keeps
 
-**Each track's turns are the previous list, one new turn, and that list reversed with left and right
-swapped.** This is proved for every track. The new turn is always a left. It's proved too that the
-checkpoints lie where the turns put them: each stretch starts where the last ended, and bends the way that
-its turn says. On unfolding, the old half's checkpoints stay put, and the new half's are the same ones
-swung round the tip and met backward. The curve between two checkpoints is only tested, and so is that the
-paper never touches itself, both on the largest track.
+The proofs are about the game's rules, and about each of the page's actions by itself. They don't rule out a panic.
+That the page calls them at the right moment, with the right keys and time, is only tested. So are the handling, the
+camera, the best times and all that's drawn or written.
 
-**Cutting across never skips a checkpoint.** It's proved of every lap that its count is the number of
-checkpoints that the car's route has gone through, in order, forward and between the posts. None is
-skipped and none is overlooked. The route has every move that the car makes, apart from being put back,
-which counts for nothing. The car's position is rounded to a whole unit for this, where the paper is 72
-wide. It's proved too that a lap isn't finished, and has no result, until all have been counted.
+**Each track's turns are the previous list, one new turn, and that list reversed with left and right swapped.**
+This is proved for every track, and the new turn is always a left. It's proved too that the checkpoints lie where
+the turns put them, and that unfolding leaves the old ones in place and swings a copy of them round the tip. The
+curve between checkpoints, and that the paper never touches itself, are only tested.
 
-**Where the track nearly touches itself, progress stays with the stretch being driven.** The same
-proof covers this, since progress is that count. Deciding when a car is lost, that another stretch's paper
-counts as mat, and that no other paper runs between a checkpoint's posts are only tested.
+**Cutting across never skips a checkpoint. Where the track nearly touches itself, progress stays with the stretch
+being driven.** It's proved that a lap counts exactly the checkpoints that the car has driven through, in order,
+forward and between the posts, and isn't finished until it has them all. For this the car's position is rounded to
+a whole unit, where the paper is 72 wide. When a car is lost, that another stretch's paper counts as mat, and that
+no other paper runs between a checkpoint's posts are only tested.
 
-**A car that's put back is on the paper, faces forward, and can be driven on.** It's proved that a lost car
-is put at rest, that its spot is worked out from its own stretch and where it was lost alone, and that this
-changes no count of checkpoints or links. That the spot is the nearest on the center line, that the car faces
-along it, and that it can then pass its next checkpoint are only tested, against a plain model of the paper,
-from all round every kind of stretch and with generated driving. So is that a run that's never lost has the
-results and the saved file that it had before this rule, on one Hatchling, and that an older ghost is still raced.
+**A car that's put back is on the paper, faces forward, and can be driven on.** That much is only tested, and so is
+that its spot is the nearest. It's proved that the spot depends only on its own stretch and where it was lost, that
+being put back gains it no checkpoint or link, and that it stands still for its 0.9 seconds while the clock runs.
 
-**A run goes on as it should.** It's proved that `Game.advance`, which the page calls for each frame,
-plays that time out in short, equal steps with the steering that it's given, and does nothing else. The
-phases come in order, and the lap moves only while it's being driven. The track changes only after a
-finish, and then by one unfolding. No lap, result or checkpoint is taken back, and each result has its own
-lap's turns, links and time. That the page passes on the right keys and the right time is only tested.
+**Linking drifts keeps up speed.** It's proved that a corner is linked exactly when the car drifted at least 40% of
+it, the corner's own way, without leaving the paper. A link adds one to the chain. Any other corner ends it, as does
+leaving the paper, and each lap starts from none. Top speed is proved to rise with each link, and to be lowest on the
+mat. What counts as a drift or as on the paper, and how the car gets up to speed, are only tested.
 
-**Nothing that the game drove is given to you as yours.** The compiler checks that only the title screen's
-frames, and setting up its run, use the game's self-driving, and that only the player's frames enter a best
-time or keep a dragon. It's proved that starting gives a fresh run, that "Your last dragon" gives the one
-that was kept, and that pausing or resuming never leaves the title screen. These proofs are about each
-action by itself. That each kind of frame runs only on its own screen, and that nothing else leaves the title
-screen, are only tested.
+**The guide is the last lap's marks, reversed.** It's proved that it has all of them, last first, with left and right
+swapped, and swung round the same crease as the track. That they then lie on the new half's paper is only tested.
 
-**The last dragon comes back just as you drew it.** It's proved that only a run that's over is kept, that
-it's kept whole, and that it's brought back unchanged, with the ghost that was kept beside it. That every finish
-is kept until the next one, and that the picture, the words, the column and the saved file are then the same,
-are only tested, on Hatchlings.
+**The mat takes no marks.** It's proved that a mark is left only where the game finds paper under both rear tires,
+and is never rubbed out during a lap. Finding the paper is only tested, and so is that a drift on it leaves a mark.
 
-**The ghost is the run that set your best time.** It's proved that a ghost is stored only for a finished run
-that's faster than the best that was read at its finish, and that one is raced only if it has all of its size's
-laps and they add up to exactly the best time. Only the player's frames enter a best. That the stored text
-reads back as the same run, and that the ghost is then within 4 units of where that car was and jumps where it
-did, are only tested, with generated driving. So are two tabs, a full browser and damaged ghosts. A browser has
-no lock on its storage, so two tabs that finish within a few milliseconds may lose one's time or ghost.
+**Nothing that you've won in a run is taken back.** This is proved of laps, results and checkpoints. It's proved too
+that the track unfolds once after each lap but the last, and at no other time, that the car moves and its clock runs
+only while a lap is being driven, and that each result has its own lap's turns, links and time. Adding the laps up is
+only tested.
 
-**Racing it changes nothing of your run.** The game's rules are never given the ghost. It's proved that a run
-starts the same with one or without, and that `Game.advance` goes by the steering and the time alone. That the
-page then comes to the same times and the same saved file is only tested.
+**Pausing costs nothing of your run.** It's proved that any run can be paused until its pull-back, and that neither
+pausing nor resuming changes it. That nothing moves during a pause, and that the browser's question before you leave
+pauses the run, are only tested.
 
-**The gap compares the same checkpoint of the same lap.** It's proved that a run notes its lap's clock once for
-each checkpoint, as it's passed, and never changes it, and that a lap's last note is its result. The gap is
-proved to take both runs' notes by your lap and your count of checkpoints, and by nothing else. Each lap's own
-gap, and how a gap is written and shown, are only tested.
+**Nothing that the game drove is given to you as yours.** The compiler checks that only the title screen's code
+steers by itself, and that it never enters a best time or keeps a dragon. It's proved that starting gives a fresh
+run, and that pausing or resuming never hands you the title screen's. That nothing else does is only tested.
 
-**Staying on the page costs nothing of your run.** It's proved that any run can be paused until its
-pull-back, and that neither pausing nor resuming changes the run. When the browser asks, that its question
-pauses the run, and that nothing moves during a pause are only tested. A script answers Chromium's real
-question, after a reload, going back and closing the tab.
+**The last dragon comes back just as you drew it.** It's proved that keeping a finished run, and bringing it back,
+change neither it nor the ghost that it raced. That every finish is kept until the next, and then looks and saves the
+same, is only tested, on Hatchlings.
 
-**The clock runs while a car is put back.** It's proved that every step adds to a lap's time until the
-finish, and that a car that's put back stands still until its 0.9 seconds have run down. Adding the laps
-up, and writing the time, are only tested.
+**The ghost is the run that set your best time.** This is mostly only tested: that a new best replaces the ghost and
+a slower run doesn't, that each run races the current one, and that it drives as that run did. It's proved only that
+a stored ghost is refused unless it has all of its size's laps, and they add up to exactly the best time. A browser
+has no lock on its storage, so two tabs that finish within a few milliseconds may lose one's time or ghost.
 
-**Linking drifts keeps up speed.** It's proved that a corner is linked just when the car drifted at least
-0.4 of it, the corner's own way, and didn't leave the paper. A link adds one to the chain, any other corner
-or leaving the paper ends it, and each lap starts from none. There are never more links than corners
-passed. The car's top speed is proved to rise with each link, and to be lowest on the mat. What counts as a
-drift or as on the paper, and how the car gets up to that speed, are only tested.
+**Racing it changes nothing of your run.** It's proved that a run starts the same with a ghost or without, and that
+each frame of the game depends only on the run so far, the steering and the time.
 
-**The guide is the last lap's marks, reversed.** It's proved that a run's guide is the copy of the lap
-just driven. The skids and their prints are in reverse order with their sides swapped, and each print is
-swung a quarter turn round the same crease as the track. That they then lie on the new half's paper is
-only tested, with generated driving.
+**The gap compares the same checkpoint of the same lap.** It's proved that your time at each checkpoint is taken as
+you pass it and never changed, and that "to best" sets it against the ghost's time at that same checkpoint. Each
+lap's own gap is only tested.
 
-**The mat takes no marks.** It's proved that both tires of every print passed the track's test for paper,
-and that no mark is rubbed out during a lap. The test for paper is itself only tested, against a plain
-model of where the paper lies, and so is that a drift on the paper does leave a mark.
-
-The proofs are about calls that return, so they don't rule out a panic. The handling, the camera, the
-controls, the best times and all that's drawn are only tested. Page tests play six-lap runs by the keys, and
-read back the figures and the drawing. One does so in Chromium, and then zooms, drags, pinches and closes
-"Look closer". A script finishes all three sizes, and races the Elder's ghost to its end. A test drives a lap
-with the sound on, but nobody has listened to it.
+The tests check the geometry against a plain model of the paper, and the put-backs, marks and ghosts with generated
+driving. They try two tabs, a full browser, damaged ghosts and a ghost from an older page, and check that a Hatchling
+that's never lost still has the results and the saved file that it always had. Page tests play six-lap runs by the
+keys, and read back the figures and the drawing. In Chromium they use "Look closer", answer the browser's real
+question before leaving, finish all three sizes and race the Elder's ghost to its end. A test drives a lap with the
+sound on, but nobody has listened to it.
 
 ## The code
 
