@@ -19,6 +19,10 @@ claim never uses Game.autoplay except [play.play_demo, Game.demo]
 claim never uses records.enter except [play.play_frames]
 claim never uses records.keep_dragon except [play.play_frames]
 
+// Only the screens that have no run under way can put another in its place.
+claim never uses play.start except [Title, Finale]
+claim never uses play.show_last_dragon except [Title]
+
 type Command = pause | mute
 
 const commands = [

@@ -30,3 +30,23 @@ test "Give up this run asks first, and Go back, Enter, Escape and P each bring t
     expect screen_of(tab) == "Paused" and standing(tab) == before
   }
 }
+
+// Each of these is the buttons that lead from a new run to one of its screens.
+const ways: List<List<Text>> = [
+  [],
+  ["Pause"],
+  ["Pause", "Keep driving"],
+  ["Pause", "Give up this run"],
+  ["Pause", "Give up this run", "Go back"],
+]
+
+// Tab reaches every control, so this tries those that are added later too.
+test "no control on any screen of a run ends it, but Give up under the question" {
+  set_time_limit(120s)
+  tab = start_run()
+  for button in each(ways) { tab.click(button) }
+  for _ in 0..each(0..4) { tab.press("tab") }
+  is_yes = screen_of(tab) == question and tab.is_focused("Give up")
+  tab.press("enter")
+  expect (screen_of(tab) == "title") == is_yes
+}

@@ -9,8 +9,8 @@ import ./sound
 import ./vector { Vector }
 
 // On the title screen the game plays itself. After a pause it holds still for a moment, so that the
-// player can get a finger back on a key.
-pub type Mode = title | playing | paused | resuming
+// player can get a finger back on a key. It stays paused while it's asking whether to give up.
+pub type Mode = title | playing | paused | asking | resuming
 
 pub var mode = Mode.title
 pub var run = Game.demo()
@@ -34,7 +34,7 @@ pub fn start(breed: Breed) {
 }
 
 pub fn pause() {
-  claim @mode == if old @mode != :title and not @run.is_ending() { :paused } else { old @mode }
+  claim @mode == if old @mode is :title | :asking or @run.is_ending() { old @mode } else { :paused }
   claim identical(@run, old @run)
 
   if not @can_pause { return }
@@ -55,7 +55,12 @@ pub fn resume() {
 }
 
 pub fn leave() {
-  claim @mode == :title
+  // A run that's under way is given up only from the question, whichever button calls this.
+  claim if old @mode == :asking or old @run.phase == :over {
+    @mode == :title
+  } else {
+    @mode == old @mode and identical(@run, old @run)
+  }
 
   @run = Game.demo()
   @rival = none
