@@ -39,6 +39,8 @@ so they do nothing on a Russian one. The arrows and Esc work on all.
 - At the end each part of the dragon has the color of the lap that added it. You can zoom into it, or save
   it as an SVG file.
 - The browser keeps your best time for each size. It doesn't keep a run that's under way.
+- "Give up this run", in the pause menu, asks first, and only "Give up" ends the run. "Go back", Esc, P or a press
+  outside the question brings the pause menu again.
 - From the start of a run until its results come up, the browser asks before a reload, closing the tab or
   going back. If you stay, the run is paused where it was. The final pull-back can't be paused, so it goes
   on. Some phone browsers never ask, and there the run is lost.

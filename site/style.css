@@ -71,4 +71,10 @@ main.dusk { transition: background 4s; }
 .pause h2 { font: 700 1.8rem var(--font-heading); }
 .pause p { color: var(--dim); }
 
+/* The question is tall, to hold its answers well above the places of the menu's buttons. */
+.pause:has(.answers) { grid-template-rows: auto auto 1fr; align-items: center; min-height: 280px; }
+.pause:has(.answers) h2 { margin-bottom: 4px; font-size: 1.5rem; }
+.answers { display: grid; grid-template-columns: 1fr 1fr; gap: 16px; }
+.answers button { height: auto; }
+
 @keyframes appear { from { opacity: 0; } }

@@ -23,6 +23,9 @@ claim never uses records.keep_dragon except [play.play_frames]
 claim never uses play.start except [Title, Finale]
 claim never uses play.show_last_dragon except [Title]
 
+// A run is left only from the question, or from its results.
+claim never uses play.leave except [Question, Finale]
+
 type Command = pause | mute
 
 const commands = [
@@ -39,7 +42,11 @@ fn press_key(event: KeyEvent) {
   // Each command flips a switch, which a key's repeats would flip back.
   if event.repeat { return }
   match command {
-    :pause => if play.mode == :paused { play.resume() } else { play.pause() }
+    :pause => match play.mode {
+      :asking => play.go_back()
+      :paused => play.resume()
+      else => play.pause()
+    }
     :mute => sound.toggle()
   }
 }
@@ -74,6 +81,7 @@ view Page() {
       }
     </div>
     if play.mode == :paused { <PauseMenu/> }
+    if play.mode == :asking { <Question/> }
   </main>
 }
 
@@ -92,17 +100,37 @@ view Run() {
   }
 }
 
-// A dialog keeps its key presses from the page, so this one has to hear them itself.
 view PauseMenu() {
-  <dialog.Dialog
-    class="pause"
-    aria-label="Paused"
-    on.close={play.resume()}
-    on.keydown={press_key(event)}
-  >
-    <h2>"Paused"</h2>
+  <PauseDialog heading="Paused" on.close={play.resume()}>
     <p>"Steer with the arrow keys, with A and D, or by holding either side of the screen."</p>
     <button class="primary" autofocus on.click={play.resume()}>"Keep driving"</button>
-    <button on.click={play.leave()}>"Give up this run"</button>
+    <button on.click={play.ask_to_give_up()}>"Give up this run"</button>
+  </PauseDialog>
+}
+
+// Its buttons are where the menu has words, and its words where the menu has buttons. So the second
+// half of a double tap presses nothing.
+view Question() {
+  <PauseDialog heading="Give up this run?" on.close={play.go_back()}>
+    <div class="answers">
+      <button class="primary" autofocus on.click={play.go_back()}>"Go back"</button>
+      <button on.click={play.leave()}>"Give up"</button>
+    </div>
+    <p>
+      "The laps that you've driven in it will be lost. Your best times and your last dragon stay as they are."
+    </p>
+  </PauseDialog>
+}
+
+// A dialog keeps its key presses from the page, so this one has to hear them itself.
+view PauseDialog(heading: Str, on.close, children: view()) {
+  <dialog.Dialog
+    class="pause"
+    aria-label={heading}
+    on.close={on.close()}
+    on.keydown={press_key(event)}
+  >
+    <h2>{heading}</h2>
+    children()
   </dialog.Dialog>
 }

@@ -1,6 +1,6 @@
 import test_tabs { becomes_true, css, open_tab, role, wait }
 import ./driver {
-  drive_to_banner, hold, lit_pad, numbers, path_of, start_run, text_of, transform_of,
+  drive_to_banner, give_up, hold, lit_pad, numbers, path_of, start_run, text_of, transform_of,
 }
 
 with test_tabs
@@ -177,8 +177,7 @@ test "giving up goes back to the title, and the next run starts afresh" {
   set_time_limit(120s)
   tab = start_run("Hatchling")
   drive_to_banner(tab, "Get ready: 3 turns")
-  tab.click("Pause")
-  tab.click("Give up this run")
+  give_up(tab)
   expect tab.is_checked("Hatchling")
   tab.click("Start driving")
   expect text_of(tab, "h1") == "Lap 1 of 6" and tab.texts(role(:timer)) == ["0:00.0"]

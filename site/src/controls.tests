@@ -31,7 +31,9 @@ test "the newest key that's down steers, on whichever screen it was pressed" (st
         down.push(key)
       }
       :go_on => if is_title { tab.click("Start driving") } else { tab.press("p") }
-      :give_up => if is_paused { tab.click("Give up this run") }
+      :give_up => if is_paused {
+        for button in ["Give up this run", "Give up"] { tab.click(button) }
+      }
     }
 
     if tab.count(css(".pads")) == 1 { expect lit_pad(tab) == (down.last()?.side else "") }

@@ -123,7 +123,7 @@ pub fn start(tab: BrowserTab, breed: Breed) {
 }
 
 pub fn give_up(tab: BrowserTab) {
-  for button in ["Pause", "Give up this run"] { tab.click(button) }
+  for button in ["Pause", "Give up this run", "Give up"] { tab.click(button) }
 }
 
 // The results' "To best" column.

@@ -54,6 +54,20 @@ pub fn resume() {
   if @mode == :paused { @mode = :resuming }
 }
 
+pub fn ask_to_give_up() {
+  claim @mode == if old @mode == :paused { :asking } else { old @mode }
+  claim identical(@run, old @run)
+
+  if @mode == :paused { @mode = :asking }
+}
+
+pub fn go_back() {
+  claim @mode == if old @mode == :asking { :paused } else { old @mode }
+  claim identical(@run, old @run)
+
+  if @mode == :asking { @mode = :paused }
+}
+
 pub fn leave() {
   // A run that's under way is given up only from the question, whichever button calls this.
   claim if old @mode == :asking or old @run.phase == :over {
@@ -62,6 +76,7 @@ pub fn leave() {
     @mode == old @mode and identical(@run, old @run)
   }
 
+  if @mode != :asking and @run.phase != :over { return }
   @run = Game.demo()
   @rival = none
   @mode = :title

@@ -1,5 +1,7 @@
 import test_tabs { BrowserTab, css, open_tab, wait }
-import ./driver { drive_to_banner, drive_until, lit_pad, path_of, start_run, text_of, transform_of }
+import ./driver {
+  drive_to_banner, drive_until, give_up, lit_pad, path_of, start_run, text_of, transform_of,
+}
 
 with test_tabs
 
@@ -32,9 +34,16 @@ test "the title screen doesn't ask before a reload, even after a run is given up
   expect not reload_asks(open_tab("/", browser: "new"))
 
   tab = start_run()
-  tab.press("p")
-  tab.click("Give up this run")
+  give_up(tab)
   expect not reload_asks(tab)
+}
+
+test "staying leaves the question of giving up as it was, and a reload asks again" {
+  tab = start_run()
+  for button in ["Pause", "Give up this run"] { tab.click(button) }
+  ask_and_stay(tab)
+  wait(10s)
+  expect tab.is_visible("Give up this run?") and reload_asks(tab)
 }
 
 type Point = ready | driving | paused | resuming | finished | unfolding

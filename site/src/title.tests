@@ -1,6 +1,6 @@
 import test_tabs { BrowserTab, becomes_true, css, wait }
 import ./driver {
-  drive_hatchling_by_plan, drive_to_banner, open_title, path_of, text_of, transform_of,
+  drive_hatchling_by_plan, drive_to_banner, give_up, open_title, path_of, text_of, transform_of,
 }
 
 with test_tabs
@@ -87,8 +87,7 @@ test "a run that's started by a slip, and given up, leaves the last dragon and i
 
   tab.press("space")
   drive_to_banner(tab, "Lap 2 in")
-  tab.press("p")
-  tab.click("Give up this run")
+  give_up(tab)
   tab.click(last_dragon)
   expect results(tab) == faster
 }

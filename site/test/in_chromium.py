@@ -112,9 +112,12 @@ def play(tab, url):
             assert tab.evaluate(STANDING) == tab.evaluate("asked_at"), method
         tab.press("Keep driving")
 
-    # Resuming just after giving up doesn't take over the title screen's run.
+    # Resuming doesn't get past the question, and going back just after giving up doesn't take over
+    # the title screen's run.
     tab.press("Pause")
     tab.press("Give up this run", "Keep driving")
+    assert tab.text_of(".pause h2") == "Give up this run?"
+    tab.press("Give up", "Go back")
     time.sleep(1.5)
     assert tab.text_of(".title") and tab.text_of(".dashboard") is None
     tab.load("Page.reload")

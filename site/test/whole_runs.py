@@ -71,6 +71,7 @@ def has_ghost(tab, size):
     found = tab.evaluate("find('.ghost') != null")
     tab.press("Pause")
     tab.press("Give up this run")
+    tab.press("Give up")
     return found
 
 
