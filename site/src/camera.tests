@@ -1,3 +1,5 @@
+import ./turns { Turn }
+
 fn Shot.shows(self, point: Vector, margin: F64) -> Bool {
   offset = point - @center
   offset.x.abs() + margin <= @size.x / 2.0 and offset.y.abs() + margin <= @size.y / 2.0
@@ -28,4 +30,23 @@ test "only the last lap pulls back as it's driven" {
   }
 
   expect widest[..5].all(size => size == 600.0) and 940.0 < widest[5] <= 960.0
+}
+
+// The banners stay out of this circle, as site/test/banners.py checks.
+test "however it's driven, a car that's put back stands within a quarter of the view from its middle" (
+  slips: List<(Turn?, u8)>,
+) {
+  var game = Game(:hatchling), focus = followed(Vector {}, game, 0.0), frames = 0
+  plan = slips.flat_map(
+    ((steering, length)) => List.filled<Turn??>(30, none) + List.filled(Int(length), some(steering))
+  )
+  while not game.is_ending() and frames < plan.size {
+    game.advance(plan[frames] else game.lap.stretch().turn, 1.0 / 30.0)
+    focus = followed(focus, game, 1.0 / 30.0)
+    frames += 1
+    if game.lap.restart_wait > 0.0 {
+      now = shot(game, focus)
+      expect (game.car().position - now.center).length() <= 0.251 * min(now.size.x, now.size.y)
+    }
+  }
 }

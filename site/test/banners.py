@@ -27,6 +27,38 @@ function faults(clearOf) {
         .map(fault => `${innerWidth}x${innerHeight}, ${words()}: ${fault}`)
 }
 
+// Wherever a car is put back, its middle is within a quarter of the view from the view's middle, as
+// camera.tests checks. The view is 600 units across or more, and the car reaches 21 from its middle.
+function mayHideAPutBack() {
+    const banner = box(find(".banner > div")), [x, y] = [innerWidth / 2, innerHeight / 2]
+    const distance = Math.hypot(Math.max(banner.left - x, x - banner.right, 0),
+        Math.max(banner.top - y, y - banner.bottom, 0))
+    return distance < Math.min(innerWidth, innerHeight) * (0.251 + 21 / 600)
+}
+
+// The banner's faults with the gauges as they are, and then as wide as a very slow Elder makes them.
+function faultsAtAnyFigures() {
+    const look = () => faults(/Get ready|Last lap/.test(words()) ? [".car"] : []).concat(
+        find(".car.waiting") && mayHideAPutBack() ? [`${innerWidth}x${innerHeight}: in the car's way`] : [])
+    const found = look(), gauges = find(".dashboard"), widest = gauges.cloneNode(true)
+    for (const [part, text] of [[".checkpoint-count", "1024 of 1025 checkpoints"],
+        ["[role=timer]", "106:24.7"], [".gap", "+84:48.8"]]) {
+        widest.querySelector(part)?.replaceChildren(text)
+    }
+    gauges.replaceWith(widest)
+    found.push(...look())
+    widest.replaceWith(gauges)
+    return found
+}
+
+async function wait(frames) {
+    for (let i = 0; i < frames; i++) await frame()
+}
+
+async function waitFor(selector) {
+    while (!find(selector)) await frame()
+}
+
 // Never steers. It returns the faults on any frame of a wait, and the number of put-backs.
 async function watchPutBacks() {
     let found = [], putBacks = 0, wasWaiting = false
@@ -57,15 +89,39 @@ async function watchStarts() {
 """
 
 
+# These are on both sides of each width and height at which the style sheets change, and between them.
+WINDOWS = [(width, height)
+           for width in [320, 360, 400, 480, 481, 568, 640, 641, 760, 900, 901, 1366, 1920]
+           for height in [320, 400, 500, 501, 568, 650, 900] if max(width, height) >= 568]
+
+
 def resize(tab, width, height):
     tab.call("Emulation.setDeviceMetricsOverride", width=width, height=height, deviceScaleFactor=1,
              mobile=False)
+
+
+def check_every_window(tab):
+    """Tries each kind of banner, from lap 2's finish to a put-back in lap 3, whose advice is the longest."""
+    start(tab, "Hatchling")
+    for code in ["drive('5 of 5')", "waitFor('.formula')", "waitFor('.pace-notes').then(() => wait(13))",
+                 "waitFor('.car.waiting')"]:
+        tab.evaluate(code)
+        found = []
+        for window in WINDOWS:
+            resize(tab, *window)
+            found += tab.evaluate("faultsAtAnyFigures()")
+        assert not found, sorted(set(found))
+    tab.evaluate("drive()")
+    tab.press("Menu")
 
 
 def play(tab, url):
     tab.call("Page.addScriptToEvaluateOnNewDocument", source=DRIVER + WATCHER)
     tab.load("Page.navigate", url=url)
     tab.press("Mute")
+    for _ in ["with no ghost", "with one"]:
+        check_every_window(tab)
+
     for window in [(1366, 650), (1280, 800), (390, 664), (320, 568), (568, 320)]:
         resize(tab, *window)
         start(tab, "Hatchling")
