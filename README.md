@@ -31,6 +31,9 @@ so they do nothing on a Russian one. The arrows and Esc work on all.
   then starts from rest. No mark joins the two places.
 - That spot is always on the stretch that it was driving, even if other paper is nearer. A car that went
   past its next checkpoint outside the posts is put one unit short of it, and still has to drive through.
+- No banner covers the car while it stands after a put-back, or in the last 0.4 seconds before a lap starts, in any
+  window from 320 by 568 up, either way round. Nor does one cover a gauge, a button or a pace note. So "Back on the
+  paper" is at the left, under the gauges.
 - Since a lost car keeps its ground, even one that's never steered gets to the finish in the end.
 - A run is 6, 8 or 10 laps, and lap *n* has 2ⁿ − 1 turns. Each lap begins at the same start line.
 - The guide is the last lap's marks only. The mat takes no marks, so mistakes leave gaps in the dragon.

@@ -1,8 +1,10 @@
-.dashboard, .banner, .pace-notes { position: absolute; pointer-events: none; user-select: none; }
+.overlay, .banner, .pace-notes { position: absolute; pointer-events: none; user-select: none; }
+
+/* The gauges have the first cell, in a row as tall as the corner's buttons. A banner that would hide
+   the car from the foot of the window goes under or beside them, however they grow. */
+.overlay { inset: 0; display: grid; grid-template: minmax(96px, auto) 1fr / auto 1fr; align-items: start; gap: 8px; padding: 12px; }
 
 .dashboard {
-  top: 12px;
-  left: 12px;
   display: flex;
   gap: 20px;
   padding: 10px 16px;
@@ -26,6 +28,10 @@
 .banner h2 { font: 700 1.6rem/1.3 var(--font-heading); }
 .banner p { color: var(--dim); }
 .banner:has(.formula) { bottom: 20px; }
+
+/* A car that's put back may be on any side of the window's middle, but never this near a corner. */
+.overlay .banner:has(.put-back) { position: static; grid-area: 2 / 1 / auto / -1; justify-self: start; margin: 0; }
+
 .lap-figures { display: flex; flex-wrap: wrap; justify-content: center; column-gap: 14px; }
 
 .formula { display: flex; gap: 20px; }
@@ -58,12 +64,15 @@
 
 @media (max-width: 900px) {
   .pace-notes { left: calc(50% - 182px); }
+  .banner > .put-back { padding: 8px 12px; }
+  .banner .put-back h2 { width: 4.6em; font-size: 1.2rem; }
 }
 
-/* On a narrow screen, the notes and the formula move up to clear the pads. */
+/* On a narrow screen, the notes and the formula move up to clear the pads. That leaves the other
+   banners no room under the car. */
 @media (max-width: 640px) {
   .pace-notes { bottom: 104px; left: calc(50% - 158px); width: 46px; }
-  .banner { bottom: 184px; }
+  .banner:not(:has(.formula)) { position: static; grid-area: 2 / 1 / auto / -1; }
   .banner:has(.formula) { bottom: 108px; }
 }
 
@@ -79,7 +88,7 @@
 
 /* On a phone that's held sideways, a banner in the middle would hide the car. */
 @media (max-height: 500px) and (orientation: landscape) {
-  .banner:not(:has(.formula)) { inset: 12px 68px auto 350px; }
+  .banner:not(:has(.formula)) { position: static; grid-area: 1 / 2 / -1; margin-right: 52px; }
   .banner > div { padding: 8px 14px; }
   .banner h2 { font-size: 1.2rem; }
   .pace-notes { bottom: 10px; }
@@ -90,10 +99,6 @@
   .racing { gap: 4px 8px; padding: 8px 12px; }
   .racing .gauge h1, .racing .gauge strong { font-size: 1.15rem; }
   .racing .lap { min-width: 7.5rem; }
-}
-
-@media (max-height: 500px) and (orientation: landscape) {
-  .racing + .banner:not(:has(.formula)) { left: 368px; }
 }
 
 /* Held upright, it needs a second line too, to stay clear of the buttons. */

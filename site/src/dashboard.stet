@@ -11,6 +11,14 @@ const notes_shown = 7
 const letters_shown = 7
 
 pub view Dashboard(game: Game, rival: Ghost?) {
+  <div class="overlay">
+    <Gauges game={game} rival={rival}/>
+    <div class="banner" role="status"><Banner game={game} rival={rival}/></div>
+  </div>
+  if game.phase is :ready | :driving { <PaceNotes lap={game.lap}/> }
+}
+
+view Gauges(game: Game, rival: Ghost?) {
   lap = game.lap
 
   <header class="dashboard" class.racing={rival is not none}>
@@ -35,8 +43,6 @@ pub view Dashboard(game: Game, rival: Ghost?) {
       </div>
     }
   </header>
-  <div class="banner" role="status"><Banner game={game} rival={rival}/></div>
-  if game.phase is :ready | :driving { <PaceNotes lap={lap}/> }
 }
 
 view Banner(game: Game, rival: Ghost?) {
@@ -50,7 +56,7 @@ view Banner(game: Game, rival: Ghost?) {
       <p>{advice(game.lap_number())}</p>
     </div>
     :driving => if game.lap.restart_wait > 0.0 {
-      <div><h2>"Back on the paper"</h2></div>
+      <div class="put-back"><h2>"Back on the paper"</h2></div>
     }
     :finished => <div>
       <h2>"Lap {game.lap_number()} in {clock(game.lap.seconds)}"</h2>

@@ -101,10 +101,10 @@ def resize(tab, width, height):
 
 
 def check_every_window(tab):
-    """Tries each kind of banner, from lap 2's finish to a put-back in lap 3, whose advice is the longest."""
+    """Tries each kind of banner, with the longest advice and the longest formula."""
     start(tab, "Hatchling")
-    for code in ["drive('5 of 5')", "waitFor('.formula')", "waitFor('.pace-notes').then(() => wait(13))",
-                 "waitFor('.car.waiting')"]:
+    for code in ["drive('5 of 5')", "waitFor('.pace-notes').then(() => wait(13))",
+                 "waitFor('.car.waiting')", "drive('17 of 17').then(() => waitFor('.formula'))"]:
         tab.evaluate(code)
         found = []
         for window in WINDOWS:
