@@ -1,5 +1,5 @@
 // The pause menu, and the question before a run is given up.
-import test_tabs { BoundingBox, BrowserTab, css, role, wait }
+import test_tabs { BoundingBox, BrowserTab, css, open_tab, role, wait }
 import ./driver {
   drive_to_banner, drive_until, give_up, open_title, start, start_run, text_of, transform_of,
 }
@@ -138,4 +138,31 @@ test "a run can be finished after going back, and giving up the next leaves all 
 
   for button in ["Drive again", "Pause"] { tab.click(button) }
   expect screen_of(tab) == "Paused"
+}
+
+fn is_muted(tab: BrowserTab) -> Bool {
+  tab.attribute(css("[aria-label=Mute]"), "aria-pressed") == "true"
+}
+
+test "in a pause Mute is where it was and leaves the run paused, and a click on the mat resumes" {
+  set_time_limit(120s)
+  tab = open_tab("/")
+  tab.set_frame_rate(10)
+  tab.click("Start driving")
+  wait(2s)
+  place = tab.bounding_box("Mute")
+  tab.click("Pause")
+  before = standing(tab)
+  for should_be_muted in [true, false] {
+    tab.click("Mute")
+    wait(2s)
+    expect is_muted(tab) == should_be_muted and tab.bounding_box("Mute") == place
+    expect screen_of(tab) == "Paused" and standing(tab) == before
+  }
+
+  tab.point_at(css("dialog"), -200.0, 0.0)
+  tab.pointer_down()
+  tab.pointer_up()
+  wait(2s)
+  expect screen_of(tab) == "driving" and standing(tab) != before and not is_muted(tab)
 }
