@@ -1,7 +1,8 @@
 // The pause menu, and the question before a run is given up.
 import test_tabs { BoundingBox, BrowserTab, css, open_tab, role, wait }
 import ./driver {
-  drive_to_banner, drive_until, give_up, open_title, start, start_run, text_of, transform_of,
+  drive_to_banner, drive_until, give_up, lit_pad, open_title, start, start_run, text_of,
+  transform_of,
 }
 
 with test_tabs
@@ -165,4 +166,29 @@ test "in a pause Mute is where it was and leaves the run paused, and a click on 
   tab.pointer_up()
   wait(2s)
   expect screen_of(tab) == "driving" and standing(tab) != before and not is_muted(tab)
+}
+
+type MutePress = click | tap | enter | m
+
+test "on every screen of a run, Mute has one place, and any press of it flips the sound alone" {
+  set_time_limit(120s)
+  tab = start_run()
+  tab.set_frame_rate(4)
+  tab.resize(320, 568)
+  place = tab.bounding_box("Mute")
+  for button in each(ways) { tab.click(button) }
+  screen = screen_of(tab)
+  for press in MutePress.all {
+    was_muted = is_muted(tab)
+    match press {
+      :click => tab.click("Mute")
+      :tap => tab.tap("Mute")
+      :enter => tab.press_in("Mute", "enter")
+      :m => tab.press("m")
+    }
+
+    wait(1s)
+    expect is_muted(tab) != was_muted and tab.bounding_box("Mute") == place
+    expect screen_of(tab) == screen and lit_pad(tab) == ""
+  }
 }
