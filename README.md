@@ -44,6 +44,8 @@ so they do nothing on a Russian one. The arrows and Esc work on all.
 - The browser keeps your best time for each size. It doesn't keep a run that's under way.
 - "Give up this run", in the pause menu, asks first, and only "Give up" ends the run. "Go back", Esc, P or a press
   outside the question brings the pause menu again.
+- Mute stays in its place during a pause, and works as M does, leaving the menu or the question up. Any other press
+  outside the pause menu resumes.
 - From the start of a run until its results come up, the browser asks before a reload, closing the tab or
   going back. If you stay, the run is paused where it was. The final pull-back can't be paused, so it goes
   on. Some phone browsers never ask, and there the run is lost.

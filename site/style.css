@@ -62,14 +62,18 @@ main.dusk { transition: background 4s; }
 .corner-buttons { position: absolute; top: 12px; right: 12px; display: flex; flex-direction: column-reverse; gap: 8px; }
 .corner-buttons button { width: 44px; height: 44px; border: 0; border-radius: 14px; background: var(--glass); color: var(--paper); }
 
-.panel button:not(.primary), .pause button:not(.primary) { background: rgb(190 255 235 / 0.1); }
-.panel button:not(.primary):hover, .pause button:not(.primary):hover { background: rgb(190 255 235 / 0.18); }
+.panel button:not(.primary), .pause button:not(.primary, .icon) { background: rgb(190 255 235 / 0.1); }
+.panel button:not(.primary):hover, .pause button:not(.primary, .icon):hover { background: rgb(190 255 235 / 0.18); }
 
 .pause { width: 20rem; border-color: rgb(255 255 255 / 0.15); background: #0a2223; color: var(--paper); text-align: center; }
 .pause[open] { display: grid; gap: 12px; }
 .pause > * { margin: 0; }
 .pause h2 { font: 700 1.8rem var(--font-heading); }
 .pause p { color: var(--dim); }
+
+/* Mute stays under Pause's empty place. It would move with a dialog that slid in, so this one fades. */
+.pause { animation: appear 0.15s; }
+.pause .corner-buttons { position: fixed; top: 64px; }
 
 /* The question is tall, to hold its answers well above the places of the menu's buttons. */
 .pause:has(.answers) { grid-template-rows: auto auto 1fr; align-items: center; min-height: 280px; }

@@ -65,24 +65,25 @@ view Page() {
     } else {
       <Run/>
     }
-    <div class="corner-buttons">
-      <button
-        class="icon"
-        aria-label="Mute"
-        aria-pressed={sound.is_muted}
-        on.click={sound.toggle()}
-      >
-        <Icon name={if sound.is_muted { icons.volume_x } else { icons.volume_2 }}/>
-      </button>
-      if play.can_pause {
-        <button class="icon" aria-label="Pause" on.click={play.pause()}>
-          <Icon name={icons.pause}/>
-        </button>
-      }
-    </div>
-    if play.mode == :paused { <PauseMenu/> }
-    if play.mode == :asking { <Question/> }
+    match play.mode {
+      :paused => <PauseMenu/>
+      :asking => <Question/>
+      else => <CornerButtons/>
+    }
   </main>
+}
+
+view CornerButtons() {
+  <div class="corner-buttons">
+    <button class="icon" aria-label="Mute" aria-pressed={sound.is_muted} on.click={sound.toggle()}>
+      <Icon name={if sound.is_muted { icons.volume_x } else { icons.volume_2 }}/>
+    </button>
+    if play.can_pause {
+      <button class="icon" aria-label="Pause" on.click={play.pause()}>
+        <Icon name={icons.pause}/>
+      </button>
+    }
+  </div>
 }
 
 view Run() {
@@ -122,7 +123,8 @@ view Question() {
   </PauseDialog>
 }
 
-// A dialog keeps its key presses from the page, so this one has to hear them itself.
+// A dialog keeps its key presses from the page, so this one has to hear them itself. Nothing behind
+// it can be pressed, so it has Mute too.
 view PauseDialog(heading: Str, on.close, children: view()) {
   <dialog.Dialog
     class="pause"
@@ -132,5 +134,6 @@ view PauseDialog(heading: Str, on.close, children: view()) {
   >
     <h2>{heading}</h2>
     children()
+    <CornerButtons/>
   </dialog.Dialog>
 }
