@@ -24,6 +24,16 @@ pub fn lit_pad(tab: BrowserTab) -> Text {
   ["left", "right"].filter(side => tab.count(css(".pads .held.{side}")) == 1).join("")
 }
 
+// The heading of the dialog that's up, or else whether a run is being driven.
+pub fn screen_of(tab: BrowserTab) -> Text {
+  if tab.count(css(".title")) == 1 { return "title" }
+  tab.texts(css("dialog h2")).first() else "driving"
+}
+
+pub fn is_muted(tab: BrowserTab) -> Bool {
+  tab.attribute(css("[aria-label=Mute]"), "aria-pressed") == "true"
+}
+
 pub fn path_of(tab: BrowserTab, selector: Str) -> Text {
   tab.attribute(css(selector), "d") else panic("it has no path")
 }

@@ -1,19 +1,13 @@
 // The pause menu, and the question before a run is given up.
 import test_tabs { BoundingBox, BrowserTab, css, open_tab, role, wait }
 import ./driver {
-  drive_to_banner, drive_until, give_up, lit_pad, open_title, start, start_run, text_of,
-  transform_of,
+  drive_to_banner, drive_until, give_up, is_muted, lit_pad, open_title, screen_of, start, start_run,
+  text_of, transform_of,
 }
 
 with test_tabs
 
 const question = "Give up this run?"
-
-// The heading of the dialog that's up, or else whether a run is being driven.
-fn screen_of(tab: BrowserTab) -> Text {
-  if tab.count(css(".title")) == 1 { return "title" }
-  tab.texts(css("dialog h2")).first() else "driving"
-}
 
 fn standing(tab: BrowserTab) -> (List<Text>, Text) {
   (tab.texts(role(:timer)), transform_of(tab, ".car"))
@@ -139,10 +133,6 @@ test "a run can be finished after going back, and giving up the next leaves all 
 
   for button in ["Drive again", "Pause"] { tab.click(button) }
   expect screen_of(tab) == "Paused"
-}
-
-fn is_muted(tab: BrowserTab) -> Bool {
-  tab.attribute(css("[aria-label=Mute]"), "aria-pressed") == "true"
 }
 
 test "in a pause Mute is where it was and leaves the run paused, and a click on the mat resumes" {
