@@ -11,6 +11,7 @@ import ./play
 import ./records
 import ./scene { Scene }
 import ./sound
+import ./tap_button { TapButton }
 import ./title { Title }
 
 // The game steers for itself only on the title screen, whose frames never enter a best time or
@@ -75,13 +76,18 @@ view Page() {
 
 view CornerButtons() {
   <div class="corner-buttons">
-    <button class="icon" aria-label="Mute" aria-pressed={sound.is_muted} on.click={sound.toggle()}>
+    <TapButton
+      class="icon"
+      aria-label="Mute"
+      aria-pressed={sound.is_muted}
+      on.press={sound.toggle()}
+    >
       <Icon name={if sound.is_muted { icons.volume_x } else { icons.volume_2 }}/>
-    </button>
+    </TapButton>
     if play.can_pause {
-      <button class="icon" aria-label="Pause" on.click={play.pause()}>
+      <TapButton class="icon" aria-label="Pause" on.press={play.pause()}>
         <Icon name={icons.pause}/>
-      </button>
+      </TapButton>
     }
   </div>
 }
@@ -104,8 +110,8 @@ view Run() {
 view PauseMenu() {
   <PauseDialog heading="Paused" on.close={play.resume()}>
     <p>"Steer with the arrow keys, with A and D, or by holding either side of the screen."</p>
-    <button class="primary" autofocus on.click={play.resume()}>"Keep driving"</button>
-    <button on.click={play.ask_to_give_up()}>"Give up this run"</button>
+    <TapButton class="primary" autofocus on.press={play.resume()}>"Keep driving"</TapButton>
+    <TapButton on.press={play.ask_to_give_up()}>"Give up this run"</TapButton>
   </PauseDialog>
 }
 
@@ -114,8 +120,8 @@ view PauseMenu() {
 view Question() {
   <PauseDialog heading="Give up this run?" on.close={play.go_back()}>
     <div class="answers">
-      <button class="primary" autofocus on.click={play.go_back()}>"Go back"</button>
-      <button on.click={play.leave()}>"Give up"</button>
+      <TapButton class="primary" autofocus on.press={play.go_back()}>"Go back"</TapButton>
+      <TapButton on.press={play.leave()}>"Give up"</TapButton>
     </div>
     <p>
       "The laps that you've driven in it will be lost. Your best times and your last dragon stay as they are."
