@@ -49,3 +49,23 @@ test "a finger that's lifted during a pause isn't stuck down" {
   tab.press("p")
   expect tab.is_visible(pads) and lit_pad(tab) == ""
 }
+
+test "a finger that has only just landed doesn't resume the run by being lifted" {
+  set_time_limit(120s)
+  tab = start_run()
+  tab.set_frame_rate(4)
+
+  // Two fingers outside the menu make no click, which leaves the dialog waiting for one.
+  tab.press("p")
+  for finger in 1..=2 {
+    tab.finger_down(css("dialog"), 100.0 * F64(finger), -50.0, finger: finger)
+  }
+
+  for finger in 1..=2 { tab.finger_up(finger: finger) }
+  tab.press("p")
+
+  tab.finger_down(pads, 300.0, 400.0)
+  tab.press("p")
+  tab.finger_up()
+  expect tab.is_visible("Keep driving")
+}
