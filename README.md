@@ -46,6 +46,9 @@ so they do nothing on a Russian one. The arrows and Esc work on all.
   outside the question brings the pause menu again.
 - Mute stays in its place during a pause, and works as M does, leaving the menu or the question up. Any other press
   outside the pause menu resumes.
+- Pause, Mute and the buttons of the pause menu and the question each count a tap once, whatever other fingers are
+  down. A tap never steers, and a finger that was steering presses nothing as it's lifted. A tap outside the menu or
+  the question counts only if it's the one finger down, so that a thumb can wait there.
 - From the start of a run until its results come up, the browser asks before a reload, closing the tab or
   going back. If you stay, the run is paused where it was. The final pull-back can't be paused, so it goes
   on. Some phone browsers never ask, and there the run is lost.

@@ -3,9 +3,11 @@ import icons { Icon }
 import ./controls
 
 pub view Pads() {
+  // Preventing the touch stops its click, which could land on a pause that came up meanwhile.
   <div
     class="pads"
     aria-hidden="true"
+    on.touchstart.prevent={}
     on.pointerdown={controls.press_pointer(event)}
     on.pointermove={controls.move_pointer(event)}
     on.pointerup={controls.release_pointer(event)}
