@@ -50,9 +50,21 @@ def play(tab, url):
         tab.load("Page.navigate", url=url)
         time.sleep(0.6)  # The panel fades in.
         assert marked_sizes(tab) == ["Dragon"], scheme
-        tab.evaluate("document.querySelector('[aria-label=Hatchling]').click()")
-        tab.evaluate("document.querySelector('.primary').focus()")
-        assert marked_sizes(tab) == ["Hatchling"], scheme
+        for size in SIZES:
+            tab.evaluate(f"document.querySelector('[aria-label={size}]').click()")
+            for focused in [f"[aria-label={size}]", ".primary"]:
+                tab.evaluate(f"document.querySelector({focused!r}).focus()")
+                assert marked_sizes(tab) == [size], (scheme, focused)
+
+        # The only other thing that's on or off by its color is the pad that's steering.
+        tab.press("Start driving")
+        pads = {side: f".pads .{side}" for side in ["left", "right"]}
+        for side, code in [("left", "KeyA"), ("right", "KeyD")]:
+            tab.call("Input.dispatchKeyEvent", type="keyDown", code=code)
+            assert standing_out(tab, pads, ".dashboard") == [side], scheme
+            tab.call("Input.dispatchKeyEvent", type="keyUp", code=code)
+        for button in ["Pause", "Give up this run", "Give up"]:
+            tab.press(button)
 
 
 if __name__ == "__main__":
