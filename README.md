@@ -36,6 +36,7 @@ so they do nothing on a Russian one. The arrows and Esc work on all.
   paper" is at the left, under the gauges.
 - Since a lost car keeps its ground, even one that's never steered gets to the finish in the end.
 - A run is 6, 8 or 10 laps, and lap *n* has 2ⁿ − 1 turns. Each lap begins at the same start line.
+- With the browser's forced colors, the chosen size and the pad that's steering are filled with its highlight color.
 - The guide is the last lap's marks only. The mat takes no marks, so mistakes leave gaps in the dragon.
   A mark needs both rear tires on the paper, so even a linked corner can have a gap where the tail hung
   out. The edges of the finish straight take none either, since unfolding rounds them off.

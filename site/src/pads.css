@@ -25,3 +25,7 @@
 .pads .left { --side: var(--left-bright); }
 .pads .right { --side: var(--right-bright); }
 .pads .held { background: var(--side); color: var(--ink); }
+
+@media (forced-colors: active) {
+  .pads .held { background: Highlight; color: HighlightText; }
+}

@@ -36,6 +36,12 @@ fieldset { display: grid; grid-template-columns: repeat(3, 1fr); gap: 8px; margi
 .choice:has(:checked) { border-color: var(--gold); background: rgb(255 197 61 / 0.12); }
 .choice:has(:focus-visible) { outline: 2px solid var(--paper); outline-offset: 2px; }
 
+/* Forced colors take away the gold, so the chosen size is filled with the browser's own highlight. */
+@media (forced-colors: active) {
+  .choice:has(:checked) { forced-color-adjust: none; border-color: Highlight; outline-color: CanvasText; background: Highlight; color: HighlightText; }
+  .choice:has(:checked) > * { color: inherit; }
+}
+
 @media (max-height: 560px) {
   .story { display: none; }
 }

@@ -2,7 +2,6 @@
 """Looks at the built page with the browser's forced colors on, which a page test can't turn on."""
 import base64
 import sys
-import time
 import zlib
 
 sys.dont_write_bytecode = True
@@ -48,7 +47,7 @@ def play(tab, url):
         tab.call("Emulation.setEmulatedMedia", features=[
             dict(name="forced-colors", value="active"), dict(name="prefers-color-scheme", value=scheme)])
         tab.load("Page.navigate", url=url)
-        time.sleep(0.6)  # The panel fades in.
+        tab.evaluate("document.querySelector('.title').getAnimations().forEach(fade => fade.finish())")
         assert marked_sizes(tab) == ["Dragon"], scheme
         for size in SIZES:
             tab.evaluate(f"document.querySelector('[aria-label={size}]').click()")
