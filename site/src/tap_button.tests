@@ -53,14 +53,18 @@ const tour: List<(Text, Text)> = [
 ]
 
 // What the thumb does. It may come and go with each tap, before the finger lands or just after.
-type Thumb = stays_up | stays_down | lands_first | lands_second
+type Thumb = stays_up | stays_down | lands_first | lands_on_dialog | lands_second
 
-fn put_thumb_down(tab: BrowserTab) {
-  if screen_of(tab) == "driving" {
-    tab.finger_down(pads, 80.0, 600.0)
+// A thumb never keeps still, and a browser may take that for the start of a scroll.
+fn put_thumb_down(tab: BrowserTab, is_on_dialog: Bool = false) {
+  (target, y) = if screen_of(tab) == "driving" {
+    (pads, 600.0)
   } else {
-    tab.finger_down(css("dialog"), 45.0, 380.0)
+    (css("dialog"), if is_on_dialog { 20.0 } else { 380.0 })
   }
+
+  tab.finger_down(target, 15.0, y)
+  tab.finger_move(target, 15.0, y + 40.0)
 }
 
 test "each button of a run counts a tap once and doesn't steer, whatever the thumb does" {
@@ -71,12 +75,13 @@ test "each button of a run counts a tap once and doesn't steer, whatever the thu
   if thumb == :stays_down { put_thumb_down(tab) }
   for (button, screen) in tour {
     if thumb == :lands_first { put_thumb_down(tab) }
+    if thumb == :lands_on_dialog { put_thumb_down(tab, is_on_dialog: true) }
     steering = lit_pad(tab)
     tab.finger_down(button, 20.0, 20.0, finger: 2)
     expect lit_pad(tab) == steering
     if thumb == :lands_second { put_thumb_down(tab) }
     tab.finger_up(finger: 2)
-    if thumb is :lands_first | :lands_second { tab.finger_up() }
+    if thumb is not :stays_up | :stays_down { tab.finger_up() }
     if button == "Mute" { should_be_muted = not should_be_muted }
     wait(100ms)
     expect screen_of(tab) == screen and is_muted(tab) == should_be_muted
