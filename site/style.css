@@ -75,6 +75,12 @@ main.dusk { transition: background 4s; }
 .pause { animation: appear 0.15s; }
 .pause .corner-buttons { position: fixed; top: 64px; }
 
+/* A browser that takes a thumb's move for a scroll keeps the other fingers from the page. The menu
+   needs to scroll only in a window that's too low for it. */
+@media (min-height: 20rem) {
+  .pause, .pause::backdrop { touch-action: none; }
+}
+
 /* The question is tall, to hold its answers well above the places of the menu's buttons. */
 .pause:has(.answers) { grid-template-rows: auto auto 1fr; align-items: center; min-height: 280px; }
 .pause:has(.answers) h2 { margin-bottom: 4px; font-size: 1.5rem; }
