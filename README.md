@@ -118,6 +118,14 @@ only tested.
 pausing nor resuming changes it. That nothing moves during a pause, and that the browser's question before you leave
 pauses the run, are only tested.
 
+**A run that's under way is given up only when you've been asked, and have said so.** It's proved that going back to
+the title screen does nothing unless the question is up or the run is over, and that asking and going back don't
+change the run. The compiler checks that only the question and the results leave a run, and that only the title screen
+and the results put another in its place. That neither of those shows during a run, which answer does what, and that
+a double tap can't reach "Give up" are only tested.
+
+**Muting never pauses, resumes or steers a run.** This is only tested, on each screen of a run, by click, tap and key.
+
 **Nothing that the game drove is given to you as yours.** The compiler checks that only the title screen's code
 steers by itself, and that it never enters a best time or keeps a dragon. It's proved that starting gives a fresh
 run, and that pausing or resuming never hands you the title screen's. That nothing else does is only tested.
@@ -142,22 +150,26 @@ The tests check the geometry against a plain model of the paper, and the put-bac
 driving. They try two tabs, a full browser, damaged ghosts and a ghost from an older page, and check that a Hatchling
 that's never lost still has the results and the saved file that it always had. Page tests play six-lap runs by the
 keys, and read back the figures and the drawing. In Chromium they use "Look closer", answer the browser's real
-question before leaving, finish all three sizes and race the Elder's ghost to its end. A test drives a lap with the
-sound on, but nobody has listened to it.
+question before leaving, finish all three sizes and race the Elder's ghost to its end. They also tap a run's buttons
+with a thumb down, check each kind of banner in 71 windows against wherever generated driving leaves a car standing,
+and read the pixels under forced colors. The touch and the forced colors are Chromium's emulation, and not a real phone
+or Windows. A test drives a lap with the sound on, but nobody has listened to it.
 
 ## The code
 
-It's all in site/src, apart from two test scripts in site/test.
+It's all in site/src, apart from four test scripts in site/test.
 
 | Part | Files |
 |-|-|
 | The rules, with no vars or views | `turns`, `track`, `stretch`, `progress`, `car`, `lap`, `skids`, `recording`, `game`, `ghost`, on `grid` and `vector` |
 | Working out what to show and play | `camera`, `outlines`, `portrait`, `keepsake`, `wording`, `tune` |
 | State | `play`, `controls`, `records`, `sound` |
-| Views | `app`, `title`, `scene`, `scenery`, `dashboard`, `gap`, `pads`, `finale` |
+| Views | `app`, `title`, `scene`, `scenery`, `dashboard`, `gap`, `pads`, `tap_button`, `finale` |
 | Lemmas | `proofs/track` |
 | Helpers for tests | `driver`, which plays the page, and `surveyor`, the plain model of the paper |
 
 Of Stet's parts it uses the look, icons, dialog, shortcuts, data_table, zoomable and the router's question
 before leaving. Steering doesn't go through shortcuts, which reports presses and not how long a key is held.
 The camera during a run doesn't use zoomable, since the game moves it and not the player.
+The question before giving up is a plain dialog and not `dialog.confirm`, which has no place for Mute, P or a second
+finger's tap.

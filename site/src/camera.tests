@@ -32,7 +32,7 @@ test "only the last lap pulls back as it's driven" {
   expect widest[..5].all(size => size == 600.0) and 940.0 < widest[5] <= 960.0
 }
 
-// The banners stay out of this circle, as site/test/banners.py checks.
+// "Back on the paper" stays out of this circle, as site/test/banners.py checks.
 test "however it's driven, a car that's put back stands within a quarter of the view from its middle" (
   slips: List<(Turn?, u8)>,
 ) {
