@@ -1,12 +1,12 @@
 import test_tabs { becomes_true, css, open_tab, role, wait }
 import ./driver {
-  drive_to_banner, give_up, hold, lit_pad, numbers, path_of, start_run, text_of, transform_of,
+  drive_to_banner, give_up, hold, lit_pad, numbers, open_and_start, path_of, text_of, transform_of,
 }
 
 with test_tabs
 
 test "holding left finishes the first lap, and the track then swings out a copy with the marks" {
-  tab = start_run()
+  tab = open_and_start(:dragon)
   wait(2300ms)
   expect tab.is_visible(role(:img, "A paper track with 1 turn"))
   hold(tab, "left", 1200ms)
@@ -64,7 +64,7 @@ test "each size of dragon has the laps that it says" {
 }
 
 test "a pause stops the car and the clock, and they wait a moment before going on" {
-  tab = start_run()
+  tab = open_and_start(:dragon)
   wait(2s)
   tab.press("escape")
   before = (transform_of(tab, ".car"), tab.texts(role(:timer)))
@@ -77,14 +77,14 @@ test "a pause stops the car and the clock, and they wait a moment before going o
 }
 
 test "pausing again while the game is resuming keeps it paused" {
-  tab = start_run()
+  tab = open_and_start(:dragon)
   for _ in 0..3 { tab.press("p") }
   wait(5s)
   expect tab.is_visible("Keep driving") and tab.texts(role(:timer)) == ["0:00.0"]
 }
 
 test "P pauses, and P again goes on" {
-  tab = start_run()
+  tab = open_and_start(:dragon)
   tab.press("p")
   expect tab.is_visible("Keep driving")
   tab.press("p")
@@ -93,7 +93,7 @@ test "P pauses, and P again goes on" {
 }
 
 test "holding Escape a moment too long doesn't undo the pause" {
-  tab = start_run()
+  tab = open_and_start(:dragon)
   tab.key_down("escape")
   tab.key_repeat("escape")
   tab.key_up("escape")
@@ -102,14 +102,14 @@ test "holding Escape a moment too long doesn't undo the pause" {
 }
 
 test "Control with P, which prints, doesn't end a pause" {
-  tab = start_run()
+  tab = open_and_start(:dragon)
   tab.press("p")
   tab.press("ctrl+p")
   expect tab.is_visible("Keep driving")
 }
 
 test "on a screen that stalls, the game slows down" {
-  tab = start_run()
+  tab = open_and_start(:dragon)
   wait(2s)
   tab.set_frame_rate(1)
   wait(5s)
@@ -119,7 +119,7 @@ test "on a screen that stalls, the game slows down" {
 }
 
 test "a browser's shortcut, such as Alt with an arrow, doesn't steer" {
-  tab = start_run()
+  tab = open_and_start(:dragon)
   modifier = each("alt", "control", "meta")
   tab.key_down(modifier)
   tab.key_down("left")
@@ -131,7 +131,7 @@ test "a browser's shortcut, such as Alt with an arrow, doesn't steer" {
 }
 
 test "a key that's let go during a pause isn't stuck down" {
-  tab = start_run()
+  tab = open_and_start(:dragon)
   tab.key_down("right")
   tab.click("Pause")
   tab.key_up("right")
@@ -142,7 +142,7 @@ test "a key that's let go during a pause isn't stuck down" {
 }
 
 test "a key that's held through a pause goes on steering, and its corner is linked" {
-  tab = start_run()
+  tab = open_and_start(:dragon)
   wait(2300ms)
   tab.key_down("left")
   wait(300ms)
@@ -151,7 +151,7 @@ test "a key that's held through a pause goes on steering, and its corner is link
 }
 
 test "switching to another tab pauses the run, and lets go of the keys" {
-  tab = start_run()
+  tab = open_and_start(:dragon)
   tab.key_down("left")
   tab.hide()
   wait(5s)
@@ -162,7 +162,7 @@ test "switching to another tab pauses the run, and lets go of the keys" {
 }
 
 test "with two keys down the newer one steers, and the older one takes over again" {
-  tab = start_run()
+  tab = open_and_start(:dragon)
   tab.key_down("d")
   tab.key_down("a")
   tab.key_repeat("d")
@@ -175,7 +175,7 @@ test "with two keys down the newer one steers, and the older one takes over agai
 
 test "giving up goes back to the title, and the next run starts afresh" {
   set_time_limit(120s)
-  tab = start_run("Hatchling")
+  tab = open_and_start(:hatchling)
   drive_to_banner(tab, "Get ready: 3 turns")
   give_up(tab)
   expect tab.is_checked("Hatchling")

@@ -1,5 +1,5 @@
-import test_tabs { BrowserTab, css, open_tab, role, wait }
-import ./driver { lit_pad, start_run }
+import test_tabs { css, open_tab, role, wait }
+import ./driver { is_muted, lit_pad, open_and_start, open_title, screen_of }
 
 with test_tabs
 
@@ -16,8 +16,7 @@ type Steps = List<Step> where it.size <= 16
 
 test "the newest key that's down steers, on whichever screen it was pressed" (steps: Steps) {
   set_time_limit(120s)
-  tab = open_tab("/")
-  tab.click("Mute")
+  tab = open_title()
   var down = List<SteeringKey>()
   for step in steps {
     (is_title, is_paused) = (tab.count(css(".title")) == 1, tab.count(css(".pause")) == 1)
@@ -46,20 +45,10 @@ test "on the title screen, the arrows still choose a size" {
   expect tab.is_checked("Elder")
 }
 
-data Switches { is_paused: Bool, is_muted: Bool }
-
-fn switches(tab: BrowserTab) -> Switches {
-  Switches {
-    is_paused: tab.count(css(".pause")) == 1,
-    is_muted: tab.attribute(css("[aria-label=Mute]"), "aria-pressed") == "true",
-  }
-}
-
 test "a shortcut flips its own switch once for each press, paused or not, however long it's held" {
   set_time_limit(120s)
-  tab = start_run()
-  tab.set_frame_rate(4)
-  var expected = Switches { is_paused: false, is_muted: true }
+  tab = open_and_start(:dragon, frame_rate: 4)
+  var screen = "driving", should_be_muted = true
 
   // Each key comes both in and out of a pause, and Escape comes just after resuming too.
   for key in ["m", "p", "m", "p", "escape", "escape"] {
@@ -67,36 +56,34 @@ test "a shortcut flips its own switch once for each press, paused or not, howeve
       if key != "escape" { tab.press("{modifier}+{key}") }
     }
 
-    expect switches(tab) == expected
+    expect screen_of(tab) == screen and is_muted(tab) == should_be_muted
     if key == "m" {
-      expected.is_muted = not expected.is_muted
+      should_be_muted = not should_be_muted
     } else {
-      expected.is_paused = not expected.is_paused
+      screen = if screen == "Paused" { "driving" } else { "Paused" }
     }
 
     tab.key_down(key)
     for _ in 0..3 {
-      expect switches(tab) == expected
+      expect screen_of(tab) == screen and is_muted(tab) == should_be_muted
       tab.key_repeat(key)
     }
 
     tab.key_up(key)
     wait(250ms)
-    expect switches(tab) == expected
+    expect screen_of(tab) == screen and is_muted(tab) == should_be_muted
   }
 }
 
 // `press` would hold Shift for a capital, but `key_down` sends it alone, as Caps Lock does.
 test "P and M work with Caps Lock on" {
-  tab = start_run()
-  for (key, expected) in [
-    ("P", Switches { is_paused: true, is_muted: true }),
-    ("M", Switches { is_paused: true, is_muted: false }),
-    ("P", Switches { is_paused: false, is_muted: false }),
+  tab = open_and_start(:dragon)
+  for (key, screen, should_be_muted) in [
+    ("P", "Paused", true), ("M", "Paused", false), ("P", "driving", false),
   ] {
     tab.key_down(key)
     tab.key_up(key)
-    expect switches(tab) == expected
+    expect screen_of(tab) == screen and is_muted(tab) == should_be_muted
   }
 
   wait(3s)

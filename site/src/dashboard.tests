@@ -1,5 +1,5 @@
 import test_tabs { BrowserTab, becomes_true, css, role, wait }
-import ./driver { drive_to_banner, drive_until, start_run, text_of, transform_of }
+import ./driver { drive_to_banner, drive_until, open_and_start, text_of, transform_of }
 
 with test_tabs
 
@@ -14,7 +14,7 @@ fn seconds_in(words: Str) -> F64 {
 }
 
 test "the clock waits for the start, and then keeps time" {
-  tab = start_run()
+  tab = open_and_start(:dragon)
   wait(1500ms)
   expect tab.is_visible("Get ready: 1 turn") and tab.texts(role(:timer)) == ["0:00.0"]
   wait(2250ms)
@@ -23,7 +23,7 @@ test "the clock waits for the start, and then keeps time" {
 
 test "the third lap's turns are spelled out as it unfolds, and then called in order" {
   set_time_limit(120s)
-  tab = start_run()
+  tab = open_and_start(:dragon)
   drive_to_banner(tab, "Lap 2 in")
   expect tab.is_visible("3 of 3 turns linked") and text_of(tab, ".chain strong") == "×3"
 
@@ -45,8 +45,7 @@ test "the third lap's turns are spelled out as it unfolds, and then called in or
 
 test "a long list of turns is cut down to the seven on each side of the new one" {
   set_time_limit(120s)
-  tab = start_run()
-  tab.set_frame_rate(20)
+  tab = open_and_start(:dragon, frame_rate: 20)
   drive_to_banner(tab, "Lap 4 in")
   drive_to_banner(tab, "new turn")
   expect text_of(tab, ".formula dd").replace(" ", "") == "…LLRRLRR|L|LLRLLRR…"
@@ -54,7 +53,7 @@ test "a long list of turns is cut down to the seven on each side of the new one"
 
 test "a finish shows that lap's time, while the clock has the whole run's" {
   set_time_limit(120s)
-  tab = start_run()
+  tab = open_and_start(:dragon)
   drive_to_banner(tab, "Lap 1 in")
   first = seconds_in(text_of(tab, ".banner h2"))
   drive_to_banner(tab, "Lap 2 in")
@@ -64,7 +63,7 @@ test "a finish shows that lap's time, while the clock has the whole run's" {
 
 test "a car that misses the corner is put back, with its checkpoints as they were" {
   set_time_limit(120s)
-  tab = start_run()
+  tab = open_and_start(:dragon)
   expect becomes_true(6s, () => tab.count(css(".car.waiting")) == 1)
   expect tab.is_visible("Back on the paper") and tab.is_visible("1 of 3 checkpoints")
   expect tab.texts(role(:timer)) == ["0:02.0"]

@@ -1,15 +1,34 @@
 // Helpers for page tests, which play the game as a person would.
 import test_tabs { BrowserTab, css, open_tab, wait }
 import ./game { Breed, Game }
+import ./ghost
 import ./turns { Turn }
 
-// Opens the page and starts a run. Sound would move the test to Chromium, which is far slower.
-pub fn start_run(breed: Str = "Dragon") -> BrowserTab {
+// A planned run has this many frames a second, so its page has to have as many.
+pub const planned_rate = 10
+
+// Opens the title screen, muted. Sound would move the test to Chromium, which is far slower.
+pub fn open_title(frame_rate: Int = 60) -> BrowserTab {
   tab = open_tab("/")
-  tab.click("Mute")
-  tab.click(breed)
-  tab.click("Start driving")
+  tab.set_frame_rate(frame_rate)
+  if not is_muted(tab) { tab.click("Mute") }
   tab
+}
+
+// Starts a run from the title screen.
+pub fn start(tab: BrowserTab, breed: Breed) {
+  for button in [breed.title, "Start driving"] { tab.click(button) }
+}
+
+// Both of those at once, for a test that has nothing to do on the title screen.
+pub fn open_and_start(breed: Breed, frame_rate: Int = 60) -> BrowserTab {
+  tab = open_title(frame_rate: frame_rate)
+  start(tab, breed)
+  tab
+}
+
+pub fn give_up(tab: BrowserTab) {
+  for button in ["Pause", "Give up this run", "Give up"] { tab.click(button) }
 }
 
 // Holds one key for a while.
@@ -41,6 +60,16 @@ pub fn path_of(tab: BrowserTab, selector: Str) -> Text {
 // The transform of the one element that matches.
 pub fn transform_of(tab: BrowserTab, selector: Str) -> Text {
   tab.attribute(css(selector), "transform") else panic("it has no transform")
+}
+
+// The gauges, then the car or the half that's unfolding, and then this lap's marks. None of it may
+// change while a run is paused.
+pub fn run_as_shown(tab: BrowserTab) -> List<Text> {
+  marks = List.filled_by(tab.count(css(".fresh path")), i => {
+    path_of(tab, ".fresh path:nth-of-type({i + 1})")
+  })
+
+  [text_of(tab, ".dashboard"), transform_of(tab, ".car, .new-half")] + marks
 }
 
 // Holds the key that the first pace note calls for, until `is_done`. It looks twenty times a
@@ -86,7 +115,7 @@ fn planned_holds(idle_frames: Int) -> List<(Turn?, Int)> {
   holds
 }
 
-// Drives a Hatchling that has just been started, at ten frames a second, to its results. It doesn't
+// Drives a Hatchling that has just been started, at `planned_rate`, to its results. It doesn't
 // steer for the first `idle_frames`, so 40 or more make it miss a corner and take longer.
 pub fn drive_hatchling_by_plan(tab: BrowserTab, idle_frames: Int = 0) {
   // A test's page draws a frame after each click and each wait, so the keys change just as planned.
@@ -97,43 +126,40 @@ pub fn drive_hatchling_by_plan(tab: BrowserTab, idle_frames: Int = 0) {
   wait(1050ms)
 }
 
+// Goes from the title screen to a Hatchling's results.
+pub fn finish_hatchling(tab: BrowserTab, idle_frames: Int = 0) {
+  start(tab, :hatchling)
+  drive_hatchling_by_plan(tab, idle_frames: idle_frames)
+}
+
 // Plays a tenth of a second both on the page and in `game`, which tells a test where the page is.
 pub fn play_frame(tab: BrowserTab, edit game: Game, steering: Turn?) {
   if steering is some(side) { hold(tab, side.name, 100ms) } else { wait(100ms) }
   game.advance(steering, 0.1)
 }
 
-// Leaves a best time and its ghost in the browser, as another tab would.
-pub fn store_best(
-  tab: BrowserTab,
-  breed: Breed,
-  seconds: F64,
-  ghost_text: Text?,
-  is_heard: Bool = true,
-) {
-  tab.store(
-    :local,
-    "dragon-records",
-    `{"best_seconds":{` + "\"{breed.name}\":{seconds}}}",
-    is_heard: is_heard,
-  )
-  tab.store(:local, "dragon-ghost-{breed.name}", ghost_text, is_heard: is_heard)
+// Replaces all of the browser's best times, as another tab would.
+pub fn store_times(tab: BrowserTab, times: [(Breed, F64)], is_heard: Bool = true) {
+  fields = times.map(((breed, seconds)) => "\"{breed.name}\":{seconds}").join(",")
+  tab.store(:local, "dragon-records", `{"best_seconds":{` + fields + `}}`, is_heard: is_heard)
 }
 
-// Opens the title screen, muted and at ten frames a second.
-pub fn open_title() -> BrowserTab {
-  tab = open_tab("/")
-  tab.set_frame_rate(10)
-  if tab.attribute("Mute", "aria-pressed") != "true" { tab.click("Mute") }
-  tab
+pub fn store_ghost(tab: BrowserTab, breed: Breed, text: Text?, is_heard: Bool = true) {
+  tab.store(:local, "dragon-ghost-{breed.name}", text, is_heard: is_heard)
 }
 
-pub fn start(tab: BrowserTab, breed: Breed) {
-  for button in [breed.title, "Start driving"] { tab.click(button) }
+// Leaves a finished run's time and its ghost.
+pub fn store_best(tab: BrowserTab, best: Game, is_heard: Bool = true) {
+  store_times(tab, [(best.breed, best.seconds())], is_heard: is_heard)
+  store_ghost(tab, best.breed, ghost.text_for(best), is_heard: is_heard)
 }
 
-pub fn give_up(tab: BrowserTab) {
-  for button in ["Pause", "Give up this run", "Give up"] { tab.click(button) }
+// The run's time, on the results.
+pub fn total_time(tab: BrowserTab) -> Text { tab.texts(css(".totals dd"))[0] }
+
+// The path of the skids in the part of the finished dragon that this lap added.
+pub fn skids_of(tab: BrowserTab, lap: Int) -> Text {
+  path_of(tab, ".portrait g:nth-child({lap}) .skids")
 }
 
 // The results' "To best" column.

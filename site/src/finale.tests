@@ -2,7 +2,8 @@ import codec
 import sha256 { sha256 }
 import test_tabs { BoundingBox, BrowserTab, css, open_tab, role, wait }
 import ./driver {
-  drive_hatchling_by_plan, drive_until, numbers, open_title, path_of, start, start_run, text_of,
+  drive_hatchling_by_plan, drive_until, finish_hatchling, numbers, open_and_start, open_title,
+  path_of, planned_rate, skids_of, store_times, text_of, total_time,
 }
 
 with test_tabs
@@ -17,13 +18,9 @@ fn tenths(time: Str) -> Int {
   (minutes.to_int() else 0) * 600 + (seconds.replace(".", "").to_int() else 0)
 }
 
-fn skids_of(tab: BrowserTab, lap: Int) -> Text {
-  tab.attribute(css(".portrait g:nth-child({lap}) .skids"), "d") else panic("it has no path")
-}
-
 test "the last lap ends on the whole dragon in skids, with a row for each lap" {
   set_time_limit(360s)
-  tab = start_run("Hatchling")
+  tab = open_and_start(:hatchling)
 
   // The first corner is missed, so that the turns and the links differ.
   wait(4s)
@@ -70,8 +67,7 @@ test "the last lap ends on the whole dragon in skids, with a row for each lap" {
 // These figures are from the page as it was when a lost car went back to its last checkpoint.
 test "a run that's never lost has the results and the saved file that it always had" {
   set_time_limit(360s)
-  tab = open_title()
-  start(tab, :hatchling)
+  tab = open_and_start(:hatchling, frame_rate: planned_rate)
   drive_hatchling_by_plan(tab)
   expect tab.texts(css(".laps tbody tr")) == [
     "1 1 1 0:02.2", "2 3 3 0:04.0", "3 7 7 0:07.0", "4 15 15 0:12.4", "5 31 31 0:21.8",
@@ -86,10 +82,10 @@ test "a run that's never lost has the results and the saved file that it always 
 test "a run's time is kept only if it's the best for its size" {
   set_time_limit(360s)
   best = each(50.0, 500.0)
-  tab = start_run("Hatchling")
-  tab.store(:local, "dragon-records", `{"best_seconds":{"elder":1234.56,"hatchling":` + "{best}}}")
+  tab = open_and_start(:hatchling)
+  store_times(tab, [(:elder, 1234.56), (:hatchling, best)])
   drive_to_the_end(tab)
-  time = tab.texts(css(".totals dd"))[0]
+  time = total_time(tab)
   expect tab.is_visible(if best == 50.0 { "your best is 0:50.0" } else { "new best, was 8:20.0" })
 
   tab.click("Menu")
@@ -107,11 +103,9 @@ test "records that can't be read are ignored" {
 
 // Plays a run in Chromium, in a small window since that's quicker to draw.
 fn finished_run_in_chromium() -> BrowserTab {
-  tab = open_tab("/")
+  tab = open_title(frame_rate: planned_rate)
   tab.resize(480, 360)
-  tab.set_frame_rate(10)
-  for button in ["Mute", "Hatchling", "Start driving"] { tab.click(button) }
-  drive_hatchling_by_plan(tab)
+  finish_hatchling(tab)
   tab.resize(1280, 800)
   tab
 }

@@ -1,7 +1,7 @@
 import test_tabs { BrowserTab, css, wait }
 import ./driver {
-  drive_hatchling_by_plan, drive_to_banner, gap_column, give_up, open_title, planned_run,
-  play_frame, start, store_best, text_of,
+  drive_hatchling_by_plan, drive_to_banner, finish_hatchling, gap_column, give_up, open_and_start,
+  open_title, planned_rate, planned_run, play_frame, start, store_ghost, store_times, text_of,
 }
 import ./game { Game }
 import ./ghost { retimed, text_of_laps }
@@ -14,7 +14,8 @@ fn store_best_with_gaps(tab: BrowserTab, gaps: [F64]) -> F64 {
   mine = planned_run(:hatchling)
   laps = retimed(mine, mine.results.map(row => row.seconds - gaps[row.lap - 1]))
   seconds = laps.sum(lap => lap.seconds())
-  store_best(tab, :hatchling, seconds, text_of_laps(laps))
+  store_times(tab, [(:hatchling, seconds)])
+  store_ghost(tab, :hatchling, text_of_laps(laps))
   seconds
 }
 
@@ -25,8 +26,7 @@ fn gauge(tab: BrowserTab) -> Text {
 
 test "with no ghost, there's no gauge, no gap in a banner and no column" {
   set_time_limit(360s)
-  tab = open_title()
-  start(tab, :hatchling)
+  tab = open_and_start(:hatchling, frame_rate: planned_rate)
   var game = Game(:hatchling)
   while game.phase != :over {
     play_frame(tab, edit game, game.lap.stretch().turn)
@@ -40,7 +40,7 @@ test "with no ghost, there's no gauge, no gap in a banner and no column" {
 
 test "the gauge, the banners and the column compare with the ghost that was raced and beaten" {
   set_time_limit(360s)
-  tab = open_title()
+  tab = open_title(frame_rate: planned_rate)
   was = store_best_with_gaps(tab, [-0.04, 0.37, 0.0, -0.46, 2.38, -3.47])
   gauges = ["0.0 gap", "+0.3 gap behind", "+0.3 gap behind", "−0.1 gap ahead", "+2.2 gap behind"]
   column: List<Text> = ["0.0", "+0.3", "0.0", "−0.4", "+2.3", "−3.4"]
@@ -79,7 +79,7 @@ const phones = [(320, 568), (360, 700), (568, 320), (800, 360)]
 
 test "the gauge and the column fit a phone either way up, even with a gap of many minutes" {
   set_time_limit(360s)
-  tab = open_title()
+  tab = open_title(frame_rate: planned_rate)
   _ = store_best_with_gaps(tab, [-2000.0, 0.0, 0.0, 0.0, 0.0, 0.0])
   start(tab, :hatchling)
   wait(2800ms)
@@ -100,8 +100,7 @@ test "the gauge and the column fit a phone either way up, even with a gap of man
   // A small window is quicker for Chromium to draw.
   tab.resize(480, 360)
   give_up(tab)
-  start(tab, :hatchling)
-  drive_hatchling_by_plan(tab)
+  finish_hatchling(tab)
   for (width, height) in phones {
     tab.resize(width, height)
     (panel, table) = (tab.bounding_box(css(".laps")), tab.bounding_box(css(".laps table")))

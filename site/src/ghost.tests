@@ -2,10 +2,10 @@ import ./game { played_until }
 import ./turns { Turn }
 import ./wording { clock, gap, verdict }
 
-fn text_of(game: Game) -> Text { text_for(game) else panic("it has no ghost") }
+fn ghost_text(game: Game) -> Text { text_for(game) else panic("it has no ghost") }
 
 fn read_back(game: Game) -> List<Recording>? {
-  Ghost.from_text(text_of(game), game.breed, game.seconds())?.laps
+  Ghost.from_text(ghost_text(game), game.breed, game.seconds())?.laps
 }
 
 // An Elder that isn't steered until its clock has reached `seconds`. A smaller size would have
@@ -21,9 +21,9 @@ test "a ghost of each size reads back as the run that left it, and as no other s
   breed = each(Breed.all)
   finished = played_until(breed, breed.laps, :revealing)
   expect read_back(finished) == finished.recordings
-  expect F64(text_of(finished).size) / finished.seconds() * 3600.0 < 1_200_000.0
+  expect F64(ghost_text(finished).size) / finished.seconds() * 3600.0 < 1_200_000.0
   for other in Breed.all.filter(size => size != breed) {
-    expect Ghost.from_text(text_of(finished), other, finished.seconds()) is none
+    expect Ghost.from_text(ghost_text(finished), other, finished.seconds()) is none
   }
 }
 
@@ -47,7 +47,7 @@ test "a run of up to an hour has a ghost, and a longer one doesn't" {
 test "a ghost isn't taken for that of any other time" {
   game = played_until(:hatchling, 6, :revealing)
   other = game.seconds() + each(-20.0, -1e-9, 1e-9, 20.0)
-  expect Ghost.from_text(text_of(game), :hatchling, other) is none
+  expect Ghost.from_text(ghost_text(game), :hatchling, other) is none
 }
 
 test "an unfinished run is no ghost, even of its own time" {
@@ -58,7 +58,7 @@ test "an unfinished run is no ghost, even of its own time" {
 
 test "a ghost that's cut short, or is some other text, is ignored" {
   game = played_until(:hatchling, 6, :revealing)
-  whole = text_of(game)
+  whole = ghost_text(game)
   for text in [
     "",
     "scribble",
@@ -164,7 +164,8 @@ test "whatever two runs do, the gap is between their clocks at the same checkpoi
     _ = clocks.get_or_insert((game.lap_number(), game.lap.progress.passed), game.seconds())
   })
 
-  ghost = Ghost.from_text(text_of(best), :hatchling, best.seconds()) else panic("it can't be read")
+  ghost =
+    Ghost.from_text(ghost_text(best), :hatchling, best.seconds()) else panic("it can't be read")
 
   var reached = (1, 0), expected = 0.0
   _ = driven_with(my_slips, game => {

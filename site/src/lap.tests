@@ -22,7 +22,7 @@ pub fn driven_by_hand(folds: Int, error: F64, lag: F64 = 0.0) -> Lap {
   lap
 }
 
-fn hold(edit lap: Lap, steering: Turn?, seconds: F64) {
+fn steer_for(edit lap: Lap, steering: Turn?, seconds: F64) {
   for _ in 0..(seconds / tick).to_int_clamped() { lap.step(steering, tick) }
 }
 
@@ -58,7 +58,7 @@ test "a chain of drifts is faster, and leaving the paper ends it" {
   expect lap.chain == 40 and lap.car.speed > early_speed + 80.0
 
   while lap.is_on_paper() { lap.step(none, tick) }
-  hold(edit lap, none, 0.25)
+  steer_for(edit lap, none, 0.25)
   expect lap.chain == 0 and lap.links == 40 and lap.car.speed < base_speed
 }
 
@@ -121,11 +121,11 @@ test "the clock runs while a lost car is put back, and the car waits whatever is
   lap.step(none, tick)
   (lost_at, parked) = (lap.seconds, lap.car)
 
-  hold(edit lap, :left, 0.85)
+  steer_for(edit lap, :left, 0.85)
   expect lap.seconds.is_near(lost_at + 0.85, 1e-6)
   expect lap.car == Car { position: parked.position, course: parked.course }
 
-  hold(edit lap, :left, 0.1)
+  steer_for(edit lap, :left, 0.1)
   expect lap.seconds.is_near(lost_at + 0.95, 1e-6) and lap.car.position.x > parked.position.x
 }
 
@@ -209,23 +209,23 @@ test "a car that goes past a checkpoint outside its posts is put just short, and
   drive_to(edit lap, index)
   lap.car.position = lost
   steering = each(some(Turn.left), none, some(Turn.right))
-  hold(edit lap, steering, 0.9)
+  steer_for(edit lap, steering, 0.9)
   expect lap.progress.passed == index and (lap.car.position - spot).length() < 0.01
 
-  hold(edit lap, steering, 0.1)
+  steer_for(edit lap, steering, 0.1)
   expect lap.progress.passed == index + 1
 }
 
 test "a car is never stuck being put back, even if it's not steered, or one key is held" {
   var lap = Lap(Track(6))
-  hold(edit lap, each(some(Turn.left), none, some(Turn.right)), 210.0)
+  steer_for(edit lap, each(some(Turn.left), none, some(Turn.right)), 210.0)
   expect lap.is_finished() and lap.seconds > 4.0 * driven_by_hand(6, 0.0).seconds
 }
 
 test "the clock stops at the finish" {
   var lap = driven_by_hand(1, 0.0)
   seconds = lap.seconds
-  hold(edit lap, :left, 1.0)
+  steer_for(edit lap, :left, 1.0)
   expect lap.seconds == seconds and 1.5 < seconds < 2.5
 }
 
@@ -265,9 +265,9 @@ test "the mat takes no marks, even from a tail that hangs over the paper's edge"
 test "a drift on the mat leaves a gap in the marks, which begin again on the paper" {
   var lap = Lap(Track(2))
   drive_to(edit lap, 1)
-  hold(edit lap, none, 0.15)
+  steer_for(edit lap, none, 0.15)
   while lap.is_on_paper() { lap.step(none, tick) }
-  hold(edit lap, :left, 0.3)
+  steer_for(edit lap, :left, 0.3)
   expect lap.car.drift() == :left and not lap.is_on_paper() and lap.trail.skids.is_empty()
 
   drive_to(edit lap, 3)
@@ -309,7 +309,7 @@ test "a drift against a corner's turn doesn't count toward linking it" {
   var lap = halfway_round_a_right()
   while lap.car.drift() != :left { lap.step(:left, tick) }
   drifted = lap.corner.drifted
-  hold(edit lap, :left, 0.1)
+  steer_for(edit lap, :left, 0.1)
   expect lap.progress.passed == 3 and lap.corner.drifted == drifted > 0.0
 }
 

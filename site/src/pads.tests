@@ -1,5 +1,5 @@
 import test_tabs { becomes_true, css, wait }
-import ./driver { lit_pad, start_run }
+import ./driver { lit_pad, open_and_start }
 
 with test_tabs
 
@@ -7,16 +7,14 @@ const pads = css(".pads")
 
 test "a finger on the left half takes the car round the first corner" {
   set_time_limit(120s)
-  tab = start_run()
-  tab.set_frame_rate(10)
+  tab = open_and_start(:dragon, frame_rate: 10)
   wait(2200ms)
   tab.finger_down(pads, 300.0, 400.0)
   expect becomes_true(2s, () => tab.is_visible("1 of 1 turn linked"))
 }
 
 test "the newer of two fingers steers, a finger can slide across, and an interruption lets go" {
-  tab = start_run()
-  tab.set_frame_rate(4)
+  tab = open_and_start(:dragon, frame_rate: 4)
   tab.finger_down(pads, 300.0, 400.0)
   tab.finger_down(pads, 900.0, 400.0, finger: 2)
   expect lit_pad(tab) == "right"
@@ -29,8 +27,7 @@ test "the newer of two fingers steers, a finger can slide across, and an interru
 }
 
 test "the mouse steers only while its button is down" {
-  tab = start_run()
-  tab.set_frame_rate(4)
+  tab = open_and_start(:dragon, frame_rate: 4)
   tab.point_at(pads, 900.0, 400.0)
   expect lit_pad(tab) == ""
   tab.pointer_down()
@@ -40,8 +37,7 @@ test "the mouse steers only while its button is down" {
 }
 
 test "a finger that's lifted during a pause isn't stuck down" {
-  tab = start_run()
-  tab.set_frame_rate(4)
+  tab = open_and_start(:dragon, frame_rate: 4)
   tab.finger_down(pads, 300.0, 400.0)
   expect lit_pad(tab) == "left"
   tab.press("p")
@@ -52,8 +48,7 @@ test "a finger that's lifted during a pause isn't stuck down" {
 
 test "a finger that has only just landed doesn't resume the run by being lifted" {
   set_time_limit(120s)
-  tab = start_run()
-  tab.set_frame_rate(4)
+  tab = open_and_start(:dragon, frame_rate: 4)
 
   // Two fingers outside the menu make no click, which leaves the dialog waiting for one.
   tab.press("p")

@@ -1,30 +1,26 @@
 // The pause menu, and the question before a run is given up.
-import test_tabs { BoundingBox, BrowserTab, css, open_tab, role, wait }
+import test_tabs { BoundingBox, BrowserTab, css, open_tab, wait }
 import ./driver {
-  drive_to_banner, drive_until, give_up, is_muted, lit_pad, open_title, screen_of, start, start_run,
-  text_of, transform_of,
+  drive_to_banner, drive_until, give_up, is_muted, lit_pad, open_and_start, run_as_shown, screen_of,
+  text_of,
 }
 
 with test_tabs
 
 const question = "Give up this run?"
 
-fn standing(tab: BrowserTab) -> (List<Text>, Text) {
-  (tab.texts(role(:timer)), transform_of(tab, ".car"))
-}
-
 test "Give up this run asks first, and Go back, Enter, Escape and P each bring the pause menu" {
-  tab = start_run()
+  tab = open_and_start(:dragon)
   wait(2s)
   tab.press("p")
-  before = standing(tab)
+  before = run_as_shown(tab)
   for way_back in ["Go back", "enter", "escape", "p"] {
     tab.click("Give up this run")
     wait(10s)
     expect screen_of(tab) == question and tab.is_focused("Go back")
     if way_back == "Go back" { tab.click(way_back) } else { tab.press(way_back) }
     wait(2s)
-    expect screen_of(tab) == "Paused" and standing(tab) == before
+    expect screen_of(tab) == "Paused" and run_as_shown(tab) == before
   }
 }
 
@@ -40,7 +36,7 @@ const ways: List<List<Text>> = [
 // Tab reaches every control, so this tries those that are added later too.
 test "no control on any screen of a run ends it, but Give up under the question" {
   set_time_limit(120s)
-  tab = start_run()
+  tab = open_and_start(:dragon)
   for button in each(ways) { tab.click(button) }
   for _ in 0..each(0..4) { tab.press("tab") }
   is_yes = screen_of(tab) == question and tab.is_focused("Give up")
@@ -49,7 +45,7 @@ test "no control on any screen of a run ends it, but Give up under the question"
 }
 
 test "Enter, pressed twice or held on Give up this run, leaves the run paused" {
-  tab = start_run()
+  tab = open_and_start(:dragon)
   tab.press("p")
   tab.press_in("Give up this run", "enter")
   tab.press("enter")
@@ -76,7 +72,7 @@ fn widened(box: BoundingBox, by: F64) -> BoundingBox {
 
 test "a double tap or click on Give up this run leaves the question up, and a tap outside goes back" {
   set_time_limit(120s)
-  tab = start_run()
+  tab = open_and_start(:dragon)
   tab.press("p")
   for (width, height) in windows {
     tab.resize(width, height)
@@ -111,13 +107,12 @@ fn tap_outside(tab: BrowserTab) { tap_at(tab, 100.0, -15.0) }
 
 test "a run can be finished after going back, and giving up the next leaves all that it won" {
   set_time_limit(360s)
-  tab = open_title()
-  start(tab, :hatchling)
+  tab = open_and_start(:hatchling, frame_rate: 10)
   drive_until(tab, () => text_of(tab, ".checkpoint-count") == "9 of 33 checkpoints")
-  before = standing(tab)
+  before = run_as_shown(tab)
   for button in ["Pause", "Give up this run"] { tab.click(button) }
   wait(10s)
-  expect standing(tab) == before
+  expect run_as_shown(tab) == before
   for button in ["Go back", "Keep driving"] { tab.click(button) }
   drive_until(tab, () => tab.count(css(".finale")) == 1)
   totals = text_of(tab, ".totals")
@@ -143,27 +138,26 @@ test "in a pause Mute is where it was and leaves the run paused, and a click on 
   wait(2s)
   place = tab.bounding_box("Mute")
   tab.click("Pause")
-  before = standing(tab)
+  before = run_as_shown(tab)
   for should_be_muted in [true, false] {
     tab.click("Mute")
     wait(2s)
     expect is_muted(tab) == should_be_muted and tab.bounding_box("Mute") == place
-    expect screen_of(tab) == "Paused" and standing(tab) == before
+    expect screen_of(tab) == "Paused" and run_as_shown(tab) == before
   }
 
   tab.point_at(css("dialog"), -200.0, 0.0)
   tab.pointer_down()
   tab.pointer_up()
   wait(2s)
-  expect screen_of(tab) == "driving" and standing(tab) != before and not is_muted(tab)
+  expect screen_of(tab) == "driving" and run_as_shown(tab) != before and not is_muted(tab)
 }
 
 type MutePress = click | tap | enter | m
 
 test "on every screen of a run, Mute has one place, and any press of it flips the sound alone" {
   set_time_limit(120s)
-  tab = start_run()
-  tab.set_frame_rate(4)
+  tab = open_and_start(:dragon, frame_rate: 4)
   tab.resize(320, 568)
   place = tab.bounding_box("Mute")
   for button in each(ways) { tab.click(button) }

@@ -1,6 +1,6 @@
 import test_tabs { BrowserTab, css, open_tab, wait }
 import ./driver {
-  drive_to_banner, drive_until, give_up, lit_pad, path_of, start_run, text_of, transform_of,
+  drive_to_banner, drive_until, give_up, lit_pad, open_and_start, run_as_shown, text_of,
 }
 
 with test_tabs
@@ -18,28 +18,18 @@ fn ask_and_stay(tab: BrowserTab) {
   tab.fire_event(css(frontmost), "beforeunload")
 }
 
-// The lap, the checkpoints, the clock and the chain, and then the car or the half that's unfolding,
-// and the marks.
-fn standing(tab: BrowserTab) -> List<Text> {
-  marks = List.filled_by(tab.count(css(".fresh path")), i => {
-    path_of(tab, ".fresh path:nth-of-type({i + 1})")
-  })
-
-  [text_of(tab, ".dashboard"), transform_of(tab, ".car, .new-half")] + marks
-}
-
 fn is_pulling_back(tab: BrowserTab) -> Bool { tab.count(css(".stage.sliding")) == 1 }
 
 test "the title screen doesn't ask before a reload, even after a run is given up" {
   expect not reload_asks(open_tab("/", browser: "new"))
 
-  tab = start_run()
+  tab = open_and_start(:dragon)
   give_up(tab)
   expect not reload_asks(tab)
 }
 
 test "staying leaves the question of giving up as it was, and a reload asks again" {
-  tab = start_run()
+  tab = open_and_start(:dragon)
   for button in ["Pause", "Give up this run"] { tab.click(button) }
   ask_and_stay(tab)
   wait(10s)
@@ -49,8 +39,7 @@ test "staying leaves the question of giving up as it was, and a reload asks agai
 type Point = ready | driving | paused | resuming | finished | unfolding
 
 fn run_at(point: Point) -> BrowserTab {
-  tab = start_run()
-  tab.set_frame_rate(20)
+  tab = open_and_start(:dragon, frame_rate: 20)
   match point {
     :ready => {}
     :driving => wait(2s)
@@ -66,10 +55,10 @@ fn run_at(point: Point) -> BrowserTab {
 test "staying at any point of a run leaves it paused where it was, and a reload asks again" {
   set_time_limit(120s)
   tab = run_at(each(Point.all))
-  before = standing(tab)
+  before = run_as_shown(tab)
   ask_and_stay(tab)
   wait(5s)
-  expect tab.is_visible("Keep driving") and standing(tab) == before
+  expect tab.is_visible("Keep driving") and run_as_shown(tab) == before
   expect reload_asks(tab)
 }
 
@@ -81,13 +70,14 @@ test "a reload asks at any point of a run, paused or not" {
 test "going back from a run asks too" {
   tab = open_tab("/?before")
   tab.visit("/")
-  for button in ["Mute", "Start driving"] { tab.click(button) }
+  tab.click("Mute")
+  driver.start(tab, :dragon)
   tab.back()
   expect tab.browser_messages() == ["Leave site?"]
 }
 
 test "a key that's let go while the browser asks isn't stuck down" {
-  tab = start_run()
+  tab = open_and_start(:dragon)
   tab.key_down("left")
   expect lit_pad(tab) == "left"
   ask_and_stay(tab)
@@ -97,16 +87,15 @@ test "a key that's let go while the browser asks isn't stuck down" {
 
 test "a run goes on to its finish after staying in lap 4, and its results don't ask" {
   set_time_limit(360s)
-  tab = start_run("Hatchling")
-  tab.set_frame_rate(20)
+  tab = open_and_start(:hatchling, frame_rate: 20)
   drive_until(tab, () => text_of(tab, ".checkpoint-count") == "8 of 17 checkpoints")
-  before = standing(tab)
+  before = run_as_shown(tab)
   expect text_of(tab, "h1") == "Lap 4 of 6" and text_of(tab, ".chain strong") == "×7"
   expect before.size > 2
   for _ in 0..2 {
     ask_and_stay(tab)
     wait(5s)
-    expect tab.is_visible("Keep driving") and standing(tab) == before
+    expect tab.is_visible("Keep driving") and run_as_shown(tab) == before
   }
 
   tab.click("Keep driving")
@@ -125,8 +114,7 @@ test "a run goes on to its finish after staying in lap 4, and its results don't 
 
 test "a reload still asks in the last moment of the pull-back" {
   set_time_limit(360s)
-  tab = start_run("Hatchling")
-  tab.set_frame_rate(20)
+  tab = open_and_start(:hatchling, frame_rate: 20)
   drive_until(tab, () => is_pulling_back(tab))
   wait(4800ms)
   expect is_pulling_back(tab) and reload_asks(tab)

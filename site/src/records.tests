@@ -1,7 +1,7 @@
 import test_tabs { BrowserTab, css, role, wait }
 import ./driver {
-  drive_hatchling_by_plan, gap_column, give_up, open_title, planned_run, start, store_best,
-  transform_of,
+  drive_hatchling_by_plan, finish_hatchling, gap_column, give_up, open_and_start, open_title,
+  planned_rate, planned_run, start, store_best, store_ghost, store_times, total_time, transform_of,
 }
 import ./ghost { retimed, text_of_laps }
 import ./recording { Recording }
@@ -16,12 +16,6 @@ const slowest = 770
 // The first of those starts to steer in lap 3, and the second in lap 4.
 const slow_to_slowest: List<Text> = ["0.0", "0.0", "−5.8", "−15.1", "0.0", "0.0"]
 
-fn finish_hatchling(tab: BrowserTab, idle_frames: Int = 0) {
-  start(tab, :hatchling)
-  drive_hatchling_by_plan(tab, idle_frames: idle_frames)
-  tab.click("Menu")
-}
-
 // Starts a run from the title screen, and gives it up.
 fn has_ghost(tab: BrowserTab, breed: Breed) -> Bool {
   start(tab, breed)
@@ -34,9 +28,10 @@ fn stored_ghost(tab: BrowserTab) -> Text? { tab.stored(:local, "dragon-ghost-hat
 
 test "the first finish leaves a ghost for its own size, which outlasts a reload" {
   set_time_limit(360s)
-  tab = open_title()
+  tab = open_title(frame_rate: planned_rate)
   expect not has_ghost(tab, :hatchling)
   finish_hatchling(tab)
+  tab.click("Menu")
   expect stored_ghost(tab) == ghost.text_for(planned_run(:hatchling))
 
   tab.reload()
@@ -49,38 +44,38 @@ test "the first finish leaves a ghost for its own size, which outlasts a reload"
 
 test "an old page's best has no ghost until it's beaten, and a ghost that's cut short is ignored" {
   set_time_limit(360s)
-  tab = open_title()
-  tab.store(:local, "dragon-records", `{"best_seconds":{"hatchling":100}}`)
+  tab = open_title(frame_rate: planned_rate)
+  store_times(tab, [(:hatchling, 100.0)])
   expect tab.is_visible("best 1:40.0") and not has_ghost(tab, :hatchling)
   finish_hatchling(tab, idle_frames: slow)
+  tab.click("Menu")
   expect tab.is_visible("best 1:40.0") and not has_ghost(tab, :hatchling)
   finish_hatchling(tab)
+  tab.click("Menu")
   expect has_ghost(tab, :hatchling)
 
   best = "best {clock(planned_run(:hatchling).seconds())}"
-  tab.store(:local, "dragon-ghost-hatchling", stored_ghost(tab)?.first_bytes(5000))
+  store_ghost(tab, :hatchling, stored_ghost(tab)?.first_bytes(5000))
   tab.reload()
   expect tab.is_visible(best) and not has_ghost(tab, :hatchling)
 
   // This run ties, and so leaves no ghost either.
   finish_hatchling(tab)
+  tab.click("Menu")
   expect tab.is_visible(best) and not has_ghost(tab, :hatchling)
-}
-
-fn store_run(tab: BrowserTab, best: Game) {
-  store_best(tab, best.breed, best.seconds(), ghost.text_for(best))
 }
 
 test "a run races the best of its start, and doesn't replace a better one from another tab" {
   set_time_limit(360s)
   fast = planned_run(:hatchling)
-  first = open_title()
-  store_run(first, planned_run(:hatchling, idle_frames: slowest))
+  first = open_title(frame_rate: planned_rate)
+  store_best(first, planned_run(:hatchling, idle_frames: slowest))
   start(first, :hatchling)
   first.press("p")
 
-  second = open_title()
+  second = open_title(frame_rate: planned_rate)
   finish_hatchling(second)
+  second.click("Menu")
   second.close()
   first.click("Keep driving")
   wait(800ms)
@@ -97,23 +92,23 @@ test "a run races the best of its start, and doesn't replace a better one from a
 test "so does a tab that never heard of the other's best" {
   set_time_limit(360s)
   fast = planned_run(:hatchling)
-  tab = open_title()
-  store_run(tab, planned_run(:hatchling, idle_frames: slowest))
+  tab = open_title(frame_rate: planned_rate)
+  store_best(tab, planned_run(:hatchling, idle_frames: slowest))
   start(tab, :hatchling)
-  store_best(tab, :hatchling, fast.seconds(), ghost.text_for(fast), is_heard: false)
+  store_best(tab, fast, is_heard: false)
   drive_hatchling_by_plan(tab, idle_frames: slow)
   expect gap_column(tab) == slow_to_slowest and stored_ghost(tab) == ghost.text_for(fast)
 
   dragon = planned_run(:dragon)
   tab.click("Menu")
-  store_best(tab, :dragon, dragon.seconds(), ghost.text_for(dragon), is_heard: false)
+  store_best(tab, dragon, is_heard: false)
   expect has_ghost(tab, :dragon)
 }
 
 test "two tabs that finish side by side leave one time, and its ghost" {
   set_time_limit(360s)
   fast = planned_run(:hatchling)
-  tabs = [open_title(), open_title()]
+  tabs = [open_title(frame_rate: planned_rate), open_title(frame_rate: planned_rate)]
   for tab in tabs { start(tab, :hatchling) }
 
   // They're steered alike, and so tie.
@@ -141,16 +136,17 @@ test "two tabs that finish side by side leave one time, and its ghost" {
 
 test "a run that's given up, or a ghost of another time or size, is never raced" {
   (hatchling, dragon) = (planned_run(:hatchling), planned_run(:dragon))
-  tab = open_title()
-  start(tab, :hatchling)
+  tab = open_and_start(:hatchling, frame_rate: planned_rate)
   wait(3s)
   give_up(tab)
   expect tab.stored_keys(:local) == ["dragon-muted"]
 
   // An old page that's still open can beat a time, and knows nothing of its ghost.
-  store_best(tab, :hatchling, 80.0, ghost.text_for(hatchling))
+  store_times(tab, [(:hatchling, 80.0)])
+  store_ghost(tab, :hatchling, ghost.text_for(hatchling))
   expect tab.is_visible("best 1:20.0") and not has_ghost(tab, :hatchling)
-  store_best(tab, :hatchling, dragon.seconds(), ghost.text_for(dragon))
+  store_times(tab, [(:hatchling, dragon.seconds())])
+  store_ghost(tab, :hatchling, ghost.text_for(dragon))
   expect not has_ghost(tab, :hatchling)
 }
 
@@ -172,22 +168,18 @@ fn fill_storage(tab: BrowserTab) {
 test "a best whose ghost has no room keeps its time alone, and the other sizes keep their ghosts" {
   set_time_limit(360s)
   (dragon, elder) = (planned_run(:dragon), planned_run(:elder))
-  tab = open_title()
+  tab = open_title(frame_rate: planned_rate)
   tab.resize(480, 360)
-  times = `"hatchling":126,"dragon":` + "{dragon.seconds()},\"elder\":{elder.seconds()}"
-  tab.store(:local, "dragon-records", `{"best_seconds":{` + times + `}}`)
-  tab.store(:local, ghost_key(:hatchling), small_ghost())
-  for best in [dragon, elder] {
-    tab.store(:local, ghost_key(best.breed), ghost.text_for(best))
-  }
+  store_times(tab, [(:hatchling, 126.0), (:dragon, dragon.seconds()), (:elder, elder.seconds())])
+  store_ghost(tab, :hatchling, small_ghost())
+  for best in [dragon, elder] { store_ghost(tab, best.breed, ghost.text_for(best)) }
 
   tab.reload()
   expect Breed.all.map(breed => has_ghost(tab, breed)) == [true, true, true]
 
   fill_storage(tab)
-  start(tab, :hatchling)
-  drive_hatchling_by_plan(tab)
-  time = tab.texts(css(".totals dd"))[0]
+  finish_hatchling(tab)
+  time = total_time(tab)
   expect tab.is_visible("new best, was 2:06.0") and not tab.is_visible(role(:alert))
   tab.reload()
   expect tab.is_visible("best {time}") and stored_ghost(tab) is none

@@ -1,10 +1,9 @@
 import test_tabs { BrowserTab, css, wait }
 import ./driver {
-  drive_hatchling_by_plan, gap_column, numbers, open_title, path_of, planned_run, play_frame, start,
-  store_best, text_of, transform_of,
+  drive_hatchling_by_plan, gap_column, numbers, open_and_start, open_title, path_of, planned_rate,
+  planned_run, play_frame, start, store_best, store_ghost, store_times, text_of, transform_of,
 }
 import ./game { Phase }
-import ./ghost
 import ./recording { Place, as_recorded }
 import ./turns { Turn }
 import ./vector { Vector, wrapped }
@@ -21,13 +20,13 @@ fn drawn(tab: BrowserTab, selector: Str) -> Place {
 fn distance(from: Vector, to: Vector) -> F64 { (to - from).length() }
 
 fn race(best: Game) -> BrowserTab {
-  tab = open_title()
-  store_best(tab, best.breed, best.seconds(), ghost.text_for(best))
+  tab = open_title(frame_rate: planned_rate)
+  store_best(tab, best)
   start(tab, best.breed)
   tab
 }
 
-fn drive_to(tab: BrowserTab, edit game: Game, lap: Int, phase: Phase) {
+fn play_until(tab: BrowserTab, edit game: Game, lap: Int, phase: Phase) {
   while game.lap_number() != lap or game.phase != phase {
     play_frame(tab, edit game, game.lap.stretch().turn)
   }
@@ -54,8 +53,7 @@ fn is_at(found: Place, wanted: Place) -> Bool {
 
 test "holding right is put back 25 degrees round the first corner, and then left finishes the lap" {
   set_time_limit(120s)
-  tab = open_title()
-  start(tab, :hatchling)
+  tab = open_and_start(:hatchling, frame_rate: planned_rate)
   var game = Game(:hatchling)
   hold_until_put_back(tab, edit game, :right)
   expect is_at(drawn(tab, ".car"), round_first_corner(25.0))
@@ -84,10 +82,9 @@ fn mark_pieces(tab: BrowserTab) -> List<F64> {
 
 test "holding left in lap 2 is put back 48 degrees round the red corner, with no chain or mark" {
   set_time_limit(120s)
-  tab = open_title()
-  start(tab, :hatchling)
+  tab = open_and_start(:hatchling, frame_rate: planned_rate)
   var game = Game(:hatchling)
-  drive_to(tab, edit game, 2, :ready)
+  play_until(tab, edit game, 2, :ready)
   hold_until_put_back(tab, edit game, :left)
 
   // That corner is a right that sets off west from (100, -200).
@@ -105,10 +102,9 @@ test "holding left in lap 2 is put back 48 degrees round the red corner, with no
 
 test "a pause while the car stands in lap 6 keeps its spot, and the rest of its 0.9 seconds" {
   set_time_limit(360s)
-  tab = open_title()
-  start(tab, :hatchling)
+  tab = open_and_start(:hatchling, frame_rate: planned_rate)
   var game = Game(:hatchling)
-  drive_to(tab, edit game, 6, :ready)
+  play_until(tab, edit game, 6, :ready)
   hold_until_put_back(tab, edit game, none)
   spot = drawn(tab, ".car")
   expect is_at(spot, round_first_corner(59.0))
@@ -148,8 +144,7 @@ test "a ghost jumps to the spot 59 degrees round, stands there with the car, and
 
 test "the same keys again keep the ghost level with the car, and draw the same dragon" {
   set_time_limit(360s)
-  tab = open_title()
-  start(tab, :hatchling)
+  tab = open_and_start(:hatchling, frame_rate: planned_rate)
 
   // The first corner is missed, so that both are put back.
   drive_hatchling_by_plan(tab, idle_frames: 40)
@@ -198,7 +193,7 @@ test "where the best run was put back, the ghost jumps and stands, at any frame 
   (best, put_back_at, lost, spot) = best_with_a_put_back()
   tab = race(best)
   var game = Game(:hatchling)
-  drive_to(tab, edit game, 4, :driving)
+  play_until(tab, edit game, 4, :driving)
 
   // The car isn't steered in this lap, and so stays behind.
   wait(Duration.from_ms(recording.ms_of(put_back_at - game.lap.seconds - 0.5)))
@@ -226,8 +221,9 @@ const checkpoint_ghost: [u8] = embed "golden/checkpoint_ghost.json"
 
 test "an older page's best is still shown and raced, and its ghost jumps to the corner's start" {
   set_time_limit(120s)
-  tab = open_title()
-  store_best(tab, :hatchling, 90.8166666666645, checkpoint_ghost.utf8_lossy())
+  tab = open_title(frame_rate: planned_rate)
+  store_times(tab, [(:hatchling, 90.8166666666645)])
+  store_ghost(tab, :hatchling, checkpoint_ghost.utf8_lossy())
   tab.reload()
   expect tab.is_visible("best 1:30.8")
 
@@ -245,7 +241,7 @@ test "the ghost stands through a pause, drives on while the car is lost, and wai
   best = planned_run(:hatchling)
   tab = race(best)
   var game = Game(:hatchling)
-  drive_to(tab, edit game, 5, :driving)
+  play_until(tab, edit game, 5, :driving)
   while game.lap.progress.passed < 7 { play_frame(tab, edit game, game.lap.stretch().turn) }
 
   before = drawn(tab, ".ghost")
@@ -278,9 +274,9 @@ test "the ghost stands through a pause, drives on while the car is lost, and wai
   while game.lap.progress.passed < 30 { play_frame(tab, edit game, game.lap.stretch().turn) }
   waiting = drawn(tab, ".ghost")
   expect distance(waiting.position, finish) < 36.0
-  drive_to(tab, edit game, 5, :finished)
+  play_until(tab, edit game, 5, :finished)
   expect drawn(tab, ".ghost") == waiting
-  drive_to(tab, edit game, 6, :ready)
+  play_until(tab, edit game, 6, :ready)
   expect transform_of(tab, ".ghost") == transform_of(tab, ".car") == "translate(30 0) rotate(0.0)"
 }
 
@@ -288,7 +284,7 @@ test "a ghost that's still out on the lap stops when the car finishes" {
   set_time_limit(120s)
   tab = race(planned_run(:hatchling, idle_frames: 40))
   var game = Game(:hatchling)
-  drive_to(tab, edit game, 1, :finished)
+  play_until(tab, edit game, 1, :finished)
   stopped = drawn(tab, ".ghost")
   wait(1s)
   expect drawn(tab, ".ghost") == stopped and tab.is_visible("Lap 1 in 0:02.2")

@@ -1,19 +1,16 @@
-import test_tabs { BrowserTab, becomes_true, open_tab, role, wait }
+import test_tabs { becomes_true, open_tab, role, wait }
+import ./driver { is_muted }
 
 with test_tabs
 
-fn is_mute_pressed(tab: BrowserTab) -> Bool {
-  tab.attribute(role(:button, "Mute"), "aria-pressed") == "true"
-}
-
 test "the sound can be muted by its button or by M, and stays that way" {
   tab = open_tab("/")
-  expect not is_mute_pressed(tab)
+  expect tab.is_visible(role(:button, "Mute")) and not is_muted(tab)
   tab.press("m")
   tab.reload()
-  expect is_mute_pressed(tab)
+  expect is_muted(tab)
   tab.click("Mute")
-  expect not is_mute_pressed(tab)
+  expect not is_muted(tab)
 }
 
 test "a lap can be driven with the sound on" {

@@ -1,13 +1,12 @@
 import test_tabs { BrowserTab, css, wait }
-import ./driver { is_muted, lit_pad, screen_of, start_run }
+import ./driver { is_muted, lit_pad, open_and_start, screen_of }
 
 with test_tabs
 
 const pads = css(".pads")
 
 fn start_on_a_phone() -> BrowserTab {
-  tab = start_run()
-  tab.set_frame_rate(10)
+  tab = open_and_start(:dragon, frame_rate: 10)
   tab.resize(390, 664)
   tab
 }

@@ -1,16 +1,12 @@
 import test_tabs { BrowserTab, becomes_true, css, wait }
 import ./driver {
-  drive_hatchling_by_plan, drive_to_banner, give_up, open_title, path_of, text_of, transform_of,
+  drive_hatchling_by_plan, drive_to_banner, finish_hatchling, give_up, open_title, path_of,
+  planned_rate, skids_of, text_of, total_time, transform_of,
 }
 
 with test_tabs
 
 const last_dragon = "Your last dragon"
-
-fn finish_hatchling(tab: BrowserTab, idle_frames: Int = 0) {
-  for button in ["Hatchling", "Start driving"] { tab.click(button) }
-  drive_hatchling_by_plan(tab, idle_frames: idle_frames)
-}
 
 data Results { words: Text, rows: List<Text>, frame: Text?, car: Text, skids: List<Text> }
 
@@ -20,16 +16,15 @@ fn results(tab: BrowserTab) -> Results {
     rows: tab.texts(css(".laps tbody tr")).filter(row => not row.is_empty()),
     frame: tab.attribute(css(".scene"), "viewBox"),
     car: transform_of(tab, ".car"),
-    skids: List.filled_by(6, i => path_of(tab, ".portrait g:nth-child({i + 1}) .skids")),
+    skids: List.filled_by(6, i => skids_of(tab, i + 1)),
   }
 }
 
-fn time_of(tab: BrowserTab) -> Text { tab.texts(css(".totals dd"))[0] }
 fn best_times(tab: BrowserTab) -> List<Text> { tab.texts(css(".choice .best")) }
 
 test "the title screen's own run leaves no last dragon, no best time and no ghost" {
   set_time_limit(360s)
-  tab = open_title()
+  tab = open_title(frame_rate: planned_rate)
   expect not tab.is_visible(last_dragon)
 
   // The mat goes when the run is over, and the finished dragon then stays for five seconds.
@@ -43,7 +38,7 @@ test "the title screen's own run leaves no last dragon, no best time and no ghos
 
 test "the last dragon comes back just as it was, and enters no best time" {
   set_time_limit(360s)
-  tab = open_title()
+  tab = open_title(frame_rate: planned_rate)
   finish_hatchling(tab)
   first = results(tab)
   expect tab.is_visible("your time") and first.rows.size == 6
@@ -77,9 +72,9 @@ test "the last dragon comes back just as it was, and enters no best time" {
 
 test "a run that's started by a slip, and given up, leaves the last dragon and its words" {
   set_time_limit(360s)
-  tab = open_title()
+  tab = open_title(frame_rate: planned_rate)
   finish_hatchling(tab, idle_frames: 40)
-  slower_time = time_of(tab)
+  slower_time = total_time(tab)
   tab.click("Drive again")
   drive_hatchling_by_plan(tab)
   faster = results(tab)
@@ -94,9 +89,9 @@ test "a run that's started by a slip, and given up, leaves the last dragon and i
 
 test "the last dragon keeps its own size, and a slower finish replaces it but not the best time" {
   set_time_limit(360s)
-  tab = open_title()
+  tab = open_title(frame_rate: planned_rate)
   finish_hatchling(tab)
-  (faster, faster_time) = (results(tab), time_of(tab))
+  (faster, faster_time) = (results(tab), total_time(tab))
   for button in ["Menu", "Elder", last_dragon] { tab.click(button) }
   expect tab.is_visible("Your hatchling, drawn in skids")
   tab.click("Drive again")
@@ -113,7 +108,7 @@ test "the last dragon keeps its own size, and a slower finish replaces it but no
 
 test "both buttons fit a phone either way up, and the last dragon can be looked at closer" {
   set_time_limit(360s)
-  tab = open_title()
+  tab = open_title(frame_rate: planned_rate)
 
   // A small window is quicker for Chromium to draw.
   tab.resize(480, 360)
