@@ -1,4 +1,4 @@
-import ./turns { Turn }
+import ./slips { Plan, Slip }
 
 fn Shot.shows(self, point: Vector, margin: F64) -> Bool {
   offset = point - @center
@@ -34,16 +34,14 @@ test "only the last lap pulls back as it's driven" {
 
 // "Back on the paper" stays out of this circle, as site/test/banners.py checks.
 test "however it's driven, a car that's put back stands within a quarter of the view from its middle" (
-  slips: List<(Turn?, u8)>,
+  slips: List<Slip>,
 ) {
-  var game = Game(:hatchling), focus = followed(Vector {}, game, 0.0), frames = 0
-  plan = slips.flat_map(
-    ((steering, length)) => List.filled<Turn??>(30, none) + List.filled(Int(length), some(steering))
-  )
-  while not game.is_ending() and frames < plan.size {
-    game.advance(plan[frames] else game.lap.stretch().turn, 1.0 / 30.0)
+  var game = Game(:hatchling)
+  var focus = followed(Vector {}, game, 0.0)
+  var plan = Plan(slips, good_frames: 30)
+  while not game.is_ending() and not plan.is_over() {
+    plan.play(edit game, 1.0 / 30.0)
     focus = followed(focus, game, 1.0 / 30.0)
-    frames += 1
     if game.lap.restart_wait > 0.0 {
       now = shot(game, focus)
       expect (game.car().position - now.center).length() <= 0.251 * min(now.size.x, now.size.y)

@@ -1,3 +1,4 @@
+import ./slips { Plan, Slip }
 import ./surveyor
 import ./vector { wrapped }
 
@@ -60,16 +61,9 @@ test "the guide lies on the new half's paper, and leans the way that its corners
 }
 
 // Drives the third lap with a slip every half second, each of which lasts up to half a second.
-fn expect_a_true_guide_after(slips: [(Turn?, u8)]) {
-  var game = played_until(:hatchling, 3, :driving)
-  for (steering, length) in slips {
-    for _ in 0..30 {
-      if game.phase == :driving { game.autoplay(frame) }
-    }
-
-    if game.phase == :driving { game.advance(steering, F64(length) / 500.0) }
-  }
-
+fn expect_a_true_guide_after(slips: [Slip]) {
+  var game = played_until(:hatchling, 3, :driving), plan = Plan(slips, good_frames: 250)
+  while game.phase == :driving and not plan.is_over() { plan.play(edit game, 1.0 / 500.0) }
   while game.phase == :driving { game.autoplay(frame) }
   marks = copy game.lap.trail.skids
   while game.phase != :ready { game.autoplay(frame) }
@@ -91,15 +85,15 @@ fn expect_a_true_guide_after(slips: [(Turn?, u8)]) {
 }
 
 test "however a lap is driven, its guide is on the new half's paper, and is met in order" (
-  slips: List<(Turn?, u8)>,
+  slips: List<Slip>,
 ) {
   expect_a_true_guide_after(slips)
 }
 
 test "a mark at the edge of the finish straight isn't carried onto the mat" {
   expect_a_true_guide_after([
-    (none, 32), (:left, 77), (:left, 77), (none, 61), (none, 61), (:left, 77), (:left, 77),
-    (none, 63), (none, 0), (:left, 73),
+    Slip(none, 49), Slip(:left, 77), Slip(:left, 77), Slip(none, 61), Slip(none, 62),
+    Slip(:left, 77), Slip(:left, 77), Slip(none, 53), Slip(none, 0), Slip(:left, 75),
   ])
 }
 
@@ -114,22 +108,12 @@ test "the car stays where it slid to when the results come up" {
 
 // The slips come round again and again, with half a second of good driving after each. They stop
 // after 100 seconds, so that every run ends.
-test "the car that's seen never jumps, unless it's put back or a lap begins" (
-  slips: List<(Turn?, u8)>,
-) {
-  plan = slips.flat_map(
-    ((steering, length)) => List.filled(Int(length) / 8, some(steering)) + List.filled(30, none)
-  )
-  var game = Game(:hatchling), frames = 0
+test "the car that's seen never jumps, unless it's put back or a lap begins" (slips: List<Slip>) {
+  short_slips = slips.map(slip => Slip(slip.steering, slip.frames / 8))
+  var game = Game(:hatchling), plan = Plan(short_slips, good_frames: 30).repeated(6000)
   while game.phase != :over {
     (before, lap) = (game.car(), game.lap_number())
-    if not plan.is_empty() and plan[frames % plan.size] is some(steering) and frames < 6000 {
-      game.advance(steering, frame)
-    } else {
-      game.autoplay(frame)
-    }
-
-    frames += 1
+    plan.play(edit game, frame)
     if game.lap_number() != lap or game.lap.restart_wait > 0.85 { continue }
 
     // No chain takes the car past 345 units a second, and no flick past 15 radians.

@@ -1,5 +1,5 @@
 import ./game { played_until }
-import ./turns { Turn }
+import ./slips { Plan, Slip }
 import ./wording { clock, gap, verdict }
 
 fn ghost_text(game: Game) -> Text { text_for(game) else panic("it has no ghost") }
@@ -27,13 +27,9 @@ test "a ghost of each size reads back as the run that left it, and as no other s
   }
 }
 
-test "however a run is driven, its ghost reads back" (slips: List<(Turn?, u8)>) {
-  var game = Game(:hatchling)
-  for (steering, length) in slips {
-    for _ in 0..20 { game.autoplay(0.1) }
-    game.advance(steering, F64(length) / 200.0)
-  }
-
+test "however a run is driven, its ghost reads back" (slips: List<Slip>) {
+  var game = Game(:hatchling), plan = Plan(slips, good_frames: 400)
+  while not plan.is_over() { plan.play(edit game, 1.0 / 200.0) }
   while not game.is_ending() { game.autoplay(0.05) }
   expect read_back(game) == game.recordings
 }
@@ -138,16 +134,10 @@ test "the gauge adds the laps up before it cuts the gap, and the column takes ea
 }
 
 // Drives a Hatchling with a slip every two seconds, and calls `look` after each step.
-fn driven_with(slips: [(Turn?, u8)], look: fn(Game)) -> Game {
-  plan = slips.flat_map(
-    ((steering, length)) => List.filled<Turn??>(240, none)
-      + List.filled(Int(length), some(steering))
-  )
-  var game = Game(:hatchling), steps = 0
+fn driven_with(slips: [Slip], look: fn(Game)) -> Game {
+  var game = Game(:hatchling), plan = Plan(slips, good_frames: 240)
   while not game.is_ending() {
-    slip = plan.get(steps) else none
-    game.step(slip else game.lap.stretch().turn, 1.0 / 120.0)
-    steps += 1
+    plan.play(edit game, 1.0 / 120.0)
     look(game)
   }
 
@@ -156,8 +146,8 @@ fn driven_with(slips: [(Turn?, u8)], look: fn(Game)) -> Game {
 
 // The model notes the dashboard's clock whenever a run reaches a new checkpoint.
 test "whatever two runs do, the gap is between their clocks at the same checkpoint of the same lap" (
-  best_slips: List<(Turn?, u8)>,
-  my_slips: List<(Turn?, u8)>,
+  best_slips: List<Slip>,
+  my_slips: List<Slip>,
 ) {
   var clocks = Map<(Int, Int), F64>()
   best = driven_with(best_slips, game => {

@@ -1,5 +1,5 @@
 import ./game { Game, Phase }
-import ./turns { Turn }
+import ./slips { Plan, Slip }
 
 // The car after one step of a lap, as noted by a test.
 data Seen { seconds: F64, place: Place, passed: Int, is_waiting: Bool }
@@ -13,19 +13,15 @@ fn seen_in(lap: Lap) -> Seen {
   }
 }
 
-// Drives one lap of an Elder in steps of `tick`, with half a second of good driving before each
-// slip. It returns the lap's recording, and every step of it.
-fn driven(lap: Int, tick: F64, slips: [(Turn?, u8)]) -> (Recording, List<Seen>) {
+// Drives one lap of an Elder in steps of `tick`, with 60 steps of good driving before each slip.
+// It returns the lap's recording, and every step of it.
+fn driven(lap: Int, tick: F64, slips: [Slip]) -> (Recording, List<Seen>) {
   var game = Game(:elder)
   while game.lap_number() != lap or game.phase != :driving { game.autoplay(tick) }
 
-  plan = slips.flat_map(
-    ((steering, length)) => List.filled<Turn??>(60, none) + List.filled(Int(length), some(steering))
-  )
-  var steps: List<Seen> = [seen_in(game.lap)]
+  var plan = Plan(slips, good_frames: 60), steps: List<Seen> = [seen_in(game.lap)]
   while game.phase == :driving {
-    slip = plan.get(steps.size) else none
-    game.step(slip else game.lap.stretch().turn, tick)
+    plan.play(edit game, tick)
     steps.push(seen_in(game.lap))
   }
 
@@ -47,7 +43,7 @@ fn expect_a_true_replay(recording: Recording, steps: [Seen]) {
 }
 
 test "however a lap is driven, its recording has the car at every step, and each checkpoint's time" (
-  slips: List<(Turn?, u8)>,
+  slips: List<Slip>,
   is_fast_screen: Bool,
 ) {
   (recording, steps) = driven(4, if is_fast_screen { 1.0 / 288.0 } else { 1.0 / 120.0 }, slips)
@@ -66,7 +62,7 @@ pub fn as_recorded(position: Vector) -> Vector {
 }
 
 test "a car that was put back jumps and waits, and at no moment is partway" {
-  (recording, steps) = driven(3, 1.0 / each(120.0, 144.0), [(none, 255)])
+  (recording, steps) = driven(3, 1.0 / each(120.0, 144.0), [Slip(none, 255)])
   jump = steps.find_where(step => step.is_waiting) else panic("it wasn't put back")
   (lost, parked) = (steps[jump - 1], steps[jump])
   expect (lost.place.position - parked.place.position).length() > 90.0
