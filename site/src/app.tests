@@ -1,7 +1,5 @@
 import test_tabs { becomes_true, css, open_tab, role, wait }
-import ./driver {
-  drive_to_banner, give_up, hold, lit_pad, numbers, open_and_start, path_of, text_of, transform_of,
-}
+import ./driver { hold, numbers, open_and_start, path_of, text_of, transform_of }
 
 with test_tabs
 
@@ -63,51 +61,6 @@ test "each size of dragon has the laps that it says" {
   }
 }
 
-test "a pause stops the car and the clock, and they wait a moment before going on" {
-  tab = open_and_start(:dragon)
-  wait(2s)
-  tab.press("escape")
-  before = (transform_of(tab, ".car"), tab.texts(role(:timer)))
-  wait(5s)
-  tab.click("Keep driving")
-  wait(700ms)
-  expect (transform_of(tab, ".car"), tab.texts(role(:timer))) == before
-  wait(400ms)
-  expect transform_of(tab, ".car") != before.0 and tab.texts(role(:timer)) != before.1
-}
-
-test "pausing again while the game is resuming keeps it paused" {
-  tab = open_and_start(:dragon)
-  for _ in 0..3 { tab.press("p") }
-  wait(5s)
-  expect tab.is_visible("Keep driving") and tab.texts(role(:timer)) == ["0:00.0"]
-}
-
-test "P pauses, and P again goes on" {
-  tab = open_and_start(:dragon)
-  tab.press("p")
-  expect tab.is_visible("Keep driving")
-  tab.press("p")
-  wait(3s)
-  expect not tab.is_visible("Keep driving") and tab.texts(role(:timer)) != ["0:00.0"]
-}
-
-test "holding Escape a moment too long doesn't undo the pause" {
-  tab = open_and_start(:dragon)
-  tab.key_down("escape")
-  tab.key_repeat("escape")
-  tab.key_up("escape")
-  wait(5s)
-  expect tab.is_visible("Keep driving") and tab.texts(role(:timer)) == ["0:00.0"]
-}
-
-test "Control with P, which prints, doesn't end a pause" {
-  tab = open_and_start(:dragon)
-  tab.press("p")
-  tab.press("ctrl+p")
-  expect tab.is_visible("Keep driving")
-}
-
 test "on a screen that stalls, the game slows down" {
   tab = open_and_start(:dragon)
   wait(2s)
@@ -130,37 +83,6 @@ test "a browser's shortcut, such as Alt with an arrow, doesn't steer" {
   expect tab.count(css(".pads .held")) == 1
 }
 
-test "a key that's let go during a pause isn't stuck down" {
-  tab = open_and_start(:dragon)
-  tab.key_down("right")
-  tab.click("Pause")
-  tab.key_up("right")
-  tab.press("escape")
-  wait(3s)
-  expect transform_of(tab, ".car").ends_with(" 0) rotate(0.0)")
-  expect transform_of(tab, ".car") != "translate(30 0) rotate(0.0)"
-}
-
-test "a key that's held through a pause goes on steering, and its corner is linked" {
-  tab = open_and_start(:dragon)
-  wait(2300ms)
-  tab.key_down("left")
-  wait(300ms)
-  for _ in 0..2 { tab.press("p") }
-  expect becomes_true(3s, () => tab.is_visible("1 of 1 turn linked"))
-}
-
-test "switching to another tab pauses the run, and lets go of the keys" {
-  tab = open_and_start(:dragon)
-  tab.key_down("left")
-  tab.hide()
-  wait(5s)
-  tab.show()
-  expect tab.is_visible("Keep driving")
-  tab.click("Keep driving")
-  expect tab.is_visible(css(".pads")) and lit_pad(tab) == ""
-}
-
 test "with two keys down the newer one steers, and the older one takes over again" {
   tab = open_and_start(:dragon)
   tab.key_down("d")
@@ -171,17 +93,6 @@ test "with two keys down the newer one steers, and the older one takes over agai
   tab.key_up("a")
   wait(300ms)
   expect not transform_of(tab, ".car").contains("rotate(-")
-}
-
-test "giving up goes back to the title, and the next run starts afresh" {
-  set_time_limit(120s)
-  tab = open_and_start(:hatchling)
-  drive_to_banner(tab, "Get ready: 3 turns")
-  give_up(tab)
-  expect tab.is_checked("Hatchling")
-  tab.click("Start driving")
-  expect text_of(tab, "h1") == "Lap 1 of 6" and tab.texts(role(:timer)) == ["0:00.0"]
-  expect tab.count(css(".marks path")) == 0
 }
 
 test "nothing hides the car or the start button on a phone, either way up" {

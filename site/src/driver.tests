@@ -7,6 +7,8 @@ import ./turns { Turn }
 // A planned run has this many frames a second, so its page has to have as many.
 pub const planned_rate = 10
 
+pub const pads = css(".pads")
+
 // Opens the title screen, muted. Sound would move the test to Chromium, which is far slower.
 pub fn open_title(frame_rate: Int = 60) -> BrowserTab {
   tab = open_tab("/")
@@ -30,6 +32,15 @@ pub fn open_and_start(breed: Breed, frame_rate: Int = 60) -> BrowserTab {
 pub fn give_up(tab: BrowserTab) {
   for button in ["Pause", "Give up this run", "Give up"] { tab.click(button) }
 }
+
+// Each of these is the buttons that lead from a new run to one of its screens.
+pub const ways_to_screens: List<List<Text>> = [
+  [],
+  ["Pause"],
+  ["Pause", "Keep driving"],
+  ["Pause", "Give up this run"],
+  ["Pause", "Give up this run", "Go back"],
+]
 
 // Holds one key for a while.
 pub fn hold(tab: BrowserTab, key: Str, time: Duration) {
@@ -179,4 +190,30 @@ pub fn numbers(text: Text?) -> List<F64> {
     .words()
     .list()
     .filter_map(word => word.to_float())
+}
+
+// Reloads the page, and returns whether the browser asked first. A test's tab always agrees to go.
+pub fn reload_asks(tab: BrowserTab) -> Bool {
+  asked = tab.browser_messages().size
+  tab.reload()
+  tab.browser_messages()[asked..] == ["Leave site?"]
+}
+
+pub fn is_pulling_back(tab: BrowserTab) -> Bool { tab.count(css(".stage.sliding")) == 1 }
+
+pub type RunPoint = ready | driving | paused | resuming | finished | unfolding
+
+// Opens the page, and takes a new run to this point.
+pub fn run_at(point: RunPoint) -> BrowserTab {
+  tab = open_and_start(:dragon, frame_rate: 20)
+  match point {
+    :ready => {}
+    :driving => wait(2s)
+    :paused => tab.press("p")
+    :resuming => for _ in 0..2 { tab.press("p") }
+    :finished => drive_to_banner(tab, "Lap 1 in")
+    :unfolding => drive_to_banner(tab, "new turn")
+  }
+
+  tab
 }

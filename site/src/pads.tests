@@ -1,9 +1,7 @@
-import test_tabs { becomes_true, css, wait }
-import ./driver { lit_pad, open_and_start }
+import test_tabs { becomes_true, wait }
+import ./driver { lit_pad, open_and_start, pads }
 
 with test_tabs
-
-const pads = css(".pads")
 
 test "a finger on the left half takes the car round the first corner" {
   set_time_limit(120s)
@@ -34,33 +32,4 @@ test "the mouse steers only while its button is down" {
   expect lit_pad(tab) == "right"
   tab.pointer_up()
   expect lit_pad(tab) == ""
-}
-
-test "a finger that's lifted during a pause isn't stuck down" {
-  tab = open_and_start(:dragon, frame_rate: 4)
-  tab.finger_down(pads, 300.0, 400.0)
-  expect lit_pad(tab) == "left"
-  tab.press("p")
-  tab.finger_up()
-  tab.press("p")
-  expect tab.is_visible(pads) and lit_pad(tab) == ""
-}
-
-test "a finger that has only just landed doesn't resume the run by being lifted" {
-  set_time_limit(120s)
-  tab = open_and_start(:dragon, frame_rate: 4)
-
-  // Two fingers outside the menu make no click, which leaves the dialog waiting for one.
-  tab.press("p")
-  for finger in 1..=2 {
-    tab.finger_down(css("dialog"), 100.0 * F64(finger), -50.0, finger: finger)
-  }
-
-  for finger in 1..=2 { tab.finger_up(finger: finger) }
-  tab.press("p")
-
-  tab.finger_down(pads, 300.0, 400.0)
-  tab.press("p")
-  tab.finger_up()
-  expect tab.is_visible("Keep driving")
 }

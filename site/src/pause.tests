@@ -1,133 +1,220 @@
-// The pause menu, and the question before a run is given up.
-import test_tabs { BoundingBox, BrowserTab, css, open_tab, wait }
+// Pausing and resuming, by each thing that can do it, and what a pause does to the controls.
+import test_tabs { BrowserTab, becomes_true, css, open_tab, role, wait }
 import ./driver {
-  drive_to_banner, drive_until, give_up, is_muted, lit_pad, open_and_start, run_as_shown, screen_of,
-  text_of,
+  RunPoint, drive_until, is_muted, is_pulling_back, lit_pad, open_and_start, pads, reload_asks,
+  run_as_shown, run_at, screen_of, text_of, transform_of, ways_to_screens,
 }
 
 with test_tabs
 
-const question = "Give up this run?"
-
-test "Give up this run asks first, and Go back, Enter, Escape and P each bring the pause menu" {
+test "a pause stops the car and the clock, and they wait a moment before going on" {
   tab = open_and_start(:dragon)
   wait(2s)
-  tab.press("p")
-  before = run_as_shown(tab)
-  for way_back in ["Go back", "enter", "escape", "p"] {
-    tab.click("Give up this run")
-    wait(10s)
-    expect screen_of(tab) == question and tab.is_focused("Go back")
-    if way_back == "Go back" { tab.click(way_back) } else { tab.press(way_back) }
-    wait(2s)
-    expect screen_of(tab) == "Paused" and run_as_shown(tab) == before
-  }
+  tab.press("escape")
+  before = (transform_of(tab, ".car"), tab.texts(role(:timer)))
+  wait(5s)
+  tab.click("Keep driving")
+  wait(700ms)
+  expect (transform_of(tab, ".car"), tab.texts(role(:timer))) == before
+  wait(400ms)
+  expect transform_of(tab, ".car") != before.0 and tab.texts(role(:timer)) != before.1
 }
 
-// Each of these is the buttons that lead from a new run to one of its screens.
-const ways: List<List<Text>> = [
-  [],
-  ["Pause"],
-  ["Pause", "Keep driving"],
-  ["Pause", "Give up this run"],
-  ["Pause", "Give up this run", "Go back"],
-]
+test "pausing again while the game is resuming keeps it paused" {
+  tab = open_and_start(:dragon)
+  for _ in 0..3 { tab.press("p") }
+  wait(5s)
+  expect tab.is_visible("Keep driving") and tab.texts(role(:timer)) == ["0:00.0"]
+}
 
-// Tab reaches every control, so this tries those that are added later too.
-test "no control on any screen of a run ends it, but Give up under the question" {
+test "P pauses, and P again goes on" {
+  tab = open_and_start(:dragon)
+  tab.press("p")
+  expect tab.is_visible("Keep driving")
+  tab.press("p")
+  wait(3s)
+  expect not tab.is_visible("Keep driving") and tab.texts(role(:timer)) != ["0:00.0"]
+}
+
+test "holding Escape a moment too long doesn't undo the pause" {
+  tab = open_and_start(:dragon)
+  tab.key_down("escape")
+  tab.key_repeat("escape")
+  tab.key_up("escape")
+  wait(5s)
+  expect tab.is_visible("Keep driving") and tab.texts(role(:timer)) == ["0:00.0"]
+}
+
+test "Control with P, which prints, doesn't end a pause" {
+  tab = open_and_start(:dragon)
+  tab.press("p")
+  tab.press("ctrl+p")
+  expect tab.is_visible("Keep driving")
+}
+
+test "a shortcut flips its own switch once for each press, paused or not, however long it's held" {
   set_time_limit(120s)
-  tab = open_and_start(:dragon)
-  for button in each(ways) { tab.click(button) }
-  for _ in 0..each(0..4) { tab.press("tab") }
-  is_yes = screen_of(tab) == question and tab.is_focused("Give up")
-  tab.press("enter")
-  expect (screen_of(tab) == "title") == is_yes
-}
+  tab = open_and_start(:dragon, frame_rate: 4)
+  var screen = "driving", should_be_muted = true
 
-test "Enter, pressed twice or held on Give up this run, leaves the run paused" {
-  tab = open_and_start(:dragon)
-  tab.press("p")
-  tab.press_in("Give up this run", "enter")
-  tab.press("enter")
-  expect screen_of(tab) == "Paused"
-
-  tab.focus("Give up this run")
-  tab.key_down("enter")
-  for _ in 0..60 {
-    expect screen_of(tab) == question
-    tab.key_repeat("enter")
-  }
-}
-
-const windows = [(320, 568), (390, 664), (568, 320), (1280, 800)]
-
-fn widened(box: BoundingBox, by: F64) -> BoundingBox {
-  BoundingBox {
-    x: box.x - by,
-    y: box.y - by,
-    width: box.width + 2.0 * by,
-    height: box.height + 2.0 * by,
-  }
-}
-
-test "a double tap or click on Give up this run leaves the question up, and a tap outside goes back" {
-  set_time_limit(120s)
-  tab = open_and_start(:dragon)
-  tab.press("p")
-  for (width, height) in windows {
-    tab.resize(width, height)
-    menu_buttons = ["Keep driving", "Give up this run"].map(label => tab.bounding_box(label))
-    tab.double_click("Give up this run")
-    expect screen_of(tab) == question
-
-    // Wherever the first tap was, the second is far from both answers.
-    for answer in ["Go back", "Give up"] {
-      expect not menu_buttons.any(box => widened(box, 24.0).overlaps(tab.bounding_box(answer)))
+  // Each key comes both in and out of a pause, and Escape comes just after resuming too.
+  for key in ["m", "p", "m", "p", "escape", "escape"] {
+    for modifier in ["ctrl", "alt", "meta"] {
+      if key != "escape" { tab.press("{modifier}+{key}") }
     }
 
-    tap_outside(tab)
-    expect screen_of(tab) == "Paused"
-    tab.tap("Give up this run")
-    wait(100ms)
-    (box, first) = (tab.bounding_box(css("dialog")), menu_buttons[1])
-    tap_at(tab, first.x + first.width - 2.0 - box.x, first.y + 2.0 - box.y)
-    expect screen_of(tab) == question
-    tab.tap("Go back")
-    expect screen_of(tab) == "Paused"
+    expect screen_of(tab) == screen and is_muted(tab) == should_be_muted
+    if key == "m" {
+      should_be_muted = not should_be_muted
+    } else {
+      screen = if screen == "Paused" { "driving" } else { "Paused" }
+    }
+
+    tab.key_down(key)
+    for _ in 0..3 {
+      expect screen_of(tab) == screen and is_muted(tab) == should_be_muted
+      tab.key_repeat(key)
+    }
+
+    tab.key_up(key)
+    wait(250ms)
+    expect screen_of(tab) == screen and is_muted(tab) == should_be_muted
   }
 }
 
-// The point is measured from the dialog's top left corner.
-fn tap_at(tab: BrowserTab, x: F64, y: F64) {
-  tab.finger_down(css("dialog"), x, y)
-  tab.finger_up()
+// `press` would hold Shift for a capital, but `key_down` sends it alone, as Caps Lock does.
+test "P and M work with Caps Lock on" {
+  tab = open_and_start(:dragon)
+  for (key, screen, should_be_muted) in [
+    ("P", "Paused", true), ("M", "Paused", false), ("P", "driving", false),
+  ] {
+    tab.key_down(key)
+    tab.key_up(key)
+    expect screen_of(tab) == screen and is_muted(tab) == should_be_muted
+  }
+
+  wait(3s)
+  expect tab.texts(role(:timer)) != ["0:00.0"]
 }
 
-fn tap_outside(tab: BrowserTab) { tap_at(tab, 100.0, -15.0) }
+test "a key that's let go during a pause isn't stuck down" {
+  tab = open_and_start(:dragon)
+  tab.key_down("right")
+  tab.click("Pause")
+  tab.key_up("right")
+  tab.press("escape")
+  wait(3s)
+  expect transform_of(tab, ".car").ends_with(" 0) rotate(0.0)")
+  expect transform_of(tab, ".car") != "translate(30 0) rotate(0.0)"
+}
 
-test "a run can be finished after going back, and giving up the next leaves all that it won" {
-  set_time_limit(360s)
-  tab = open_and_start(:hatchling, frame_rate: 10)
-  drive_until(tab, () => text_of(tab, ".checkpoint-count") == "9 of 33 checkpoints")
+test "a key that's held through a pause goes on steering, and its corner is linked" {
+  tab = open_and_start(:dragon)
+  wait(2300ms)
+  tab.key_down("left")
+  wait(300ms)
+  for _ in 0..2 { tab.press("p") }
+  expect becomes_true(3s, () => tab.is_visible("1 of 1 turn linked"))
+}
+
+test "a finger that's lifted during a pause isn't stuck down" {
+  tab = open_and_start(:dragon, frame_rate: 4)
+  tab.finger_down(pads, 300.0, 400.0)
+  expect lit_pad(tab) == "left"
+  tab.press("p")
+  tab.finger_up()
+  tab.press("p")
+  expect tab.is_visible(pads) and lit_pad(tab) == ""
+}
+
+test "a finger that has only just landed doesn't resume the run by being lifted" {
+  set_time_limit(120s)
+  tab = open_and_start(:dragon, frame_rate: 4)
+
+  // Two fingers outside the menu make no click, which leaves the dialog waiting for one.
+  tab.press("p")
+  for finger in 1..=2 {
+    tab.finger_down(css("dialog"), 100.0 * F64(finger), -50.0, finger: finger)
+  }
+
+  for finger in 1..=2 { tab.finger_up(finger: finger) }
+  tab.press("p")
+
+  tab.finger_down(pads, 300.0, 400.0)
+  tab.press("p")
+  tab.finger_up()
+  expect tab.is_visible("Keep driving")
+}
+
+test "switching to another tab pauses the run, and lets go of the keys" {
+  tab = open_and_start(:dragon)
+  tab.key_down("left")
+  tab.hide()
+  wait(5s)
+  tab.show()
+  expect tab.is_visible("Keep driving")
+  tab.click("Keep driving")
+  expect tab.is_visible(css(".pads")) and lit_pad(tab) == ""
+}
+
+// This event is all that a page hears when the browser asks before leaving, and the player stays.
+fn ask_and_stay(tab: BrowserTab) {
+  frontmost = if tab.count(css(".pause")) == 1 { ".pause" } else { "main" }
+  tab.fire_event(css(frontmost), "beforeunload")
+}
+
+test "refusing to leave, at any point of a run, pauses it where it was, and a reload asks again" {
+  set_time_limit(120s)
+  tab = run_at(each(RunPoint.all))
   before = run_as_shown(tab)
+  ask_and_stay(tab)
+  wait(5s)
+  expect tab.is_visible("Keep driving") and run_as_shown(tab) == before
+  expect reload_asks(tab)
+}
+
+test "refusing to leave the page keeps the question of giving up on show, and a reload asks again" {
+  tab = open_and_start(:dragon)
   for button in ["Pause", "Give up this run"] { tab.click(button) }
+  ask_and_stay(tab)
   wait(10s)
-  expect run_as_shown(tab) == before
-  for button in ["Go back", "Keep driving"] { tab.click(button) }
-  drive_until(tab, () => tab.count(css(".finale")) == 1)
-  totals = text_of(tab, ".totals")
-  kept = ["dragon-records", "dragon-ghost-hatchling"].map(key => tab.stored(:local, key))
-  expect kept.all(text => text is not none)
+  expect tab.is_visible("Give up this run?") and reload_asks(tab)
+}
 
-  tab.click("Drive again")
-  drive_to_banner(tab, "Get ready: 3 turns")
-  give_up(tab)
-  expect ["dragon-records", "dragon-ghost-hatchling"].map(key => tab.stored(:local, key)) == kept
-  tab.click("Your last dragon")
-  expect text_of(tab, ".totals") == totals
+test "a key that's let go while the browser asks before leaving isn't stuck down" {
+  tab = open_and_start(:dragon)
+  tab.key_down("left")
+  expect lit_pad(tab) == "left"
+  ask_and_stay(tab)
+  tab.click("Keep driving")
+  expect tab.is_visible(css(".pads")) and lit_pad(tab) == ""
+}
 
-  for button in ["Drive again", "Pause"] { tab.click(button) }
-  expect screen_of(tab) == "Paused"
+test "a run goes on to its finish after a refusal to leave in lap 4, and its results don't ask" {
+  set_time_limit(360s)
+  tab = open_and_start(:hatchling, frame_rate: 20)
+  drive_until(tab, () => text_of(tab, ".checkpoint-count") == "8 of 17 checkpoints")
+  before = run_as_shown(tab)
+  expect text_of(tab, "h1") == "Lap 4 of 6" and text_of(tab, ".chain strong") == "×7"
+  expect before.size > 2
+  for _ in 0..2 {
+    ask_and_stay(tab)
+    wait(5s)
+    expect tab.is_visible("Keep driving") and run_as_shown(tab) == before
+  }
+
+  tab.click("Keep driving")
+  drive_until(tab, () => is_pulling_back(tab))
+
+  // The pull-back can't be paused, so it goes on.
+  ask_and_stay(tab)
+  expect is_pulling_back(tab) and not tab.is_visible("Keep driving")
+  wait(5500ms)
+  [time, links] = tab.texts(css(".totals dd")) else panic("there should be two totals")
+  expect links == "120 of 120"
+
+  expect not reload_asks(tab)
+  expect tab.is_visible("best {time}") and not tab.is_visible("Your last dragon")
 }
 
 test "in a pause Mute is where it was and leaves the run paused, and a click on the mat resumes" {
@@ -160,7 +247,7 @@ test "on every screen of a run, Mute has one place, and any press of it flips th
   tab = open_and_start(:dragon, frame_rate: 4)
   tab.resize(320, 568)
   place = tab.bounding_box("Mute")
-  for button in each(ways) { tab.click(button) }
+  for button in each(ways_to_screens) { tab.click(button) }
   screen = screen_of(tab)
   for press in MutePress.all {
     was_muted = is_muted(tab)

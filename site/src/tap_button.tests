@@ -1,9 +1,7 @@
 import test_tabs { BrowserTab, css, wait }
-import ./driver { is_muted, lit_pad, open_and_start, screen_of }
+import ./driver { is_muted, lit_pad, open_and_start, pads, screen_of }
 
 with test_tabs
-
-const pads = css(".pads")
 
 fn start_on_a_phone() -> BrowserTab {
   tab = open_and_start(:dragon, frame_rate: 10)
