@@ -1,5 +1,5 @@
-import test_tabs { css, open_tab }
-import ./driver { lit_pad, open_title }
+import test_tabs { css, wait }
+import ./driver { lit_pad, open_and_start, open_title, transform_of }
 
 with test_tabs
 
@@ -39,8 +39,26 @@ test "the newest key that's down steers, on whichever screen it was pressed" (st
   }
 }
 
-test "on the title screen, the arrows still choose a size" {
-  tab = open_tab("/")
-  tab.press_in("Dragon", "right")
-  expect tab.is_checked("Elder")
+test "with two keys down the newer one steers, and the older one takes over again" {
+  tab = open_and_start(:dragon)
+  tab.key_down("d")
+  tab.key_down("a")
+  tab.key_repeat("d")
+  wait(2s)
+  expect transform_of(tab, ".car").contains("rotate(-")
+  tab.key_up("a")
+  wait(300ms)
+  expect not transform_of(tab, ".car").contains("rotate(-")
+}
+
+test "a browser's shortcut, such as Alt with an arrow, doesn't steer" {
+  tab = open_and_start(:dragon)
+  modifier = each("alt", "control", "meta")
+  tab.key_down(modifier)
+  tab.key_down("left")
+  expect tab.count(css(".pads .held")) == 0
+
+  for key in ["left", modifier] { tab.key_up(key) }
+  tab.key_down("left")
+  expect tab.count(css(".pads .held")) == 1
 }

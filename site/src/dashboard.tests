@@ -1,16 +1,11 @@
-import test_tabs { BrowserTab, becomes_true, css, role, wait }
-import ./driver { drive_to_banner, drive_until, open_and_start, text_of, transform_of }
+import test_tabs { BrowserTab, css, role, wait }
+import ./driver { drive_to_banner, drive_until, open_and_start, seconds_in, text_of, transform_of }
 
 with test_tabs
 
 fn pace_notes(tab: BrowserTab) -> Text {
   count = tab.count(css(".pace-notes li"))
   List.filled_by(count, i => tab.name_of(css(".pace-notes li:nth-child({i + 1})"))).join(" ")
-}
-
-// The seconds of a time that's under a minute, at the end of some words.
-fn seconds_in(words: Str) -> F64 {
-  words.cut_last(':').1?.to_float() else panic("there's no time")
 }
 
 test "the clock waits for the start, and then keeps time" {
@@ -59,24 +54,4 @@ test "a finish shows that lap's time, while the clock has the whole run's" {
   drive_to_banner(tab, "Lap 2 in")
   second = seconds_in(text_of(tab, ".banner h2"))
   expect seconds_in(tab.texts(role(:timer))[0]).is_near(first + second, 0.11) and first > 2.0
-}
-
-test "a car that misses the corner is put back, with its checkpoints as they were" {
-  set_time_limit(120s)
-  tab = open_and_start(:dragon)
-  expect becomes_true(6s, () => tab.count(css(".car.waiting")) == 1)
-  expect tab.is_visible("Back on the paper") and tab.is_visible("1 of 3 checkpoints")
-  expect tab.texts(role(:timer)) == ["0:02.0"]
-
-  // This is 58.6 degrees round a circle of radius 100, whose center is (100, -100).
-  expect transform_of(tab, ".car") == "translate(185.4 -47.9) rotate(-58.6)"
-
-  // The clock runs while it waits.
-  lost_at = seconds_in(tab.texts(role(:timer))[0])
-  wait(600ms)
-  expect tab.count(css(".car.waiting")) == 1
-  expect seconds_in(tab.texts(role(:timer))[0]).is_near(lost_at + 0.6, 0.11)
-
-  drive_to_banner(tab, "Lap 1 in")
-  expect tab.is_visible("0 of 1 turn linked")
 }

@@ -1,8 +1,10 @@
 // Helpers for page tests, which play the game as a person would.
 import test_tabs { BrowserTab, css, open_tab, wait }
-import ./game { Breed, Game }
+import ./game { Breed, Game, Phase }
 import ./ghost
+import ./recording { Place }
 import ./turns { Turn }
+import ./vector { Vector, wrapped }
 
 // A planned run has this many frames a second, so its page has to have as many.
 pub const planned_rate = 10
@@ -149,6 +151,13 @@ pub fn play_frame(tab: BrowserTab, edit game: Game, steering: Turn?) {
   game.advance(steering, 0.1)
 }
 
+// Drives cleanly, both on the page and in `game`, to this phase of this lap.
+pub fn play_until(tab: BrowserTab, edit game: Game, lap: Int, phase: Phase) {
+  while game.lap_number() != lap or game.phase != phase {
+    play_frame(tab, edit game, game.lap.stretch().turn)
+  }
+}
+
 // Replaces all of the browser's best times, as another tab would.
 pub fn store_times(tab: BrowserTab, times: [(Breed, F64)], is_heard: Bool = true) {
   fields = times.map(((breed, seconds)) => "\"{breed.name}\":{seconds}").join(",")
@@ -164,6 +173,9 @@ pub fn store_best(tab: BrowserTab, best: Game, is_heard: Bool = true) {
   store_times(tab, [(best.breed, best.seconds())], is_heard: is_heard)
   store_ghost(tab, best.breed, ghost.text_for(best), is_heard: is_heard)
 }
+
+// The best times that the title screen shows.
+pub fn best_times(tab: BrowserTab) -> List<Text> { tab.texts(css(".choice .best")) }
 
 // The run's time, on the results.
 pub fn total_time(tab: BrowserTab) -> Text { tab.texts(css(".totals dd"))[0] }
@@ -216,4 +228,36 @@ pub fn run_at(point: RunPoint) -> BrowserTab {
   }
 
   tab
+}
+
+// Where the one car that matches is drawn.
+pub fn drawn(tab: BrowserTab, selector: Str) -> Place {
+  words = transform_of(tab, selector).replace("(", " ").replace(")", " ")
+  [x, y, degrees] = numbers(words) else panic("it isn't placed")
+  Place { position: Vector { x, y }, nose: degrees.to_radians() }
+}
+
+pub fn distance(from: Vector, to: Vector) -> F64 { (to - from).length() }
+
+// The first corner is a left that sets off east from (100, 0).
+pub fn round_first_corner(degrees: F64) -> Place {
+  angle = degrees.to_radians()
+  position = Vector { x: 100.0 + 100.0 * angle.sin(), y: -100.0 + 100.0 * angle.cos() }
+  Place { position, nose: -angle }
+}
+
+// Whether it's at this place, to within a degree both round the corner and of its direction.
+pub fn is_at(found: Place, wanted: Place) -> Bool {
+  distance(found.position, wanted.position) < 1.75
+    and wrapped(found.nose - wanted.nose).to_degrees().abs() < 1.0
+}
+
+// The seconds of a time that's under a minute, at the end of some words.
+pub fn seconds_in(words: Str) -> F64 {
+  words.cut_last(':').1?.to_float() else panic("there's no time")
+}
+
+pub fn drive_to_the_end(tab: BrowserTab) {
+  tab.set_frame_rate(20)
+  drive_until(tab, () => tab.count(css(".finale")) == 1)
 }

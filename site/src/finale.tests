@@ -1,17 +1,12 @@
 import codec
 import sha256 { sha256 }
-import test_tabs { BoundingBox, BrowserTab, css, open_tab, role, wait }
+import test_tabs { BoundingBox, BrowserTab, css, role, wait }
 import ./driver {
-  drive_hatchling_by_plan, drive_until, finish_hatchling, numbers, open_and_start, open_title,
-  path_of, planned_rate, skids_of, store_times, text_of, total_time,
+  drive_hatchling_by_plan, drive_to_the_end, finish_hatchling, numbers, open_and_start, open_title,
+  path_of, planned_rate, skids_of, text_of,
 }
 
 with test_tabs
-
-fn drive_to_the_end(tab: BrowserTab) {
-  tab.set_frame_rate(20)
-  drive_until(tab, () => tab.count(css(".finale")) == 1)
-}
 
 fn tenths(time: Str) -> Int {
   (minutes, some(seconds)) = time.cut(':') else panic("that isn't a time")
@@ -77,28 +72,6 @@ test "a run that's never lost has the results and the saved file that it always 
   tab.click("Save")
   expect tab.downloads().map(file => codec.hex(sha256(file.text())))
     == ["fde7fb57768e0520b4dd27788fb09197fba7a744a2f665bbbfc333d818e946b1"]
-}
-
-test "a run's time is kept only if it's the best for its size" {
-  set_time_limit(360s)
-  best = each(50.0, 500.0)
-  tab = open_and_start(:hatchling)
-  store_times(tab, [(:elder, 1234.56), (:hatchling, best)])
-  drive_to_the_end(tab)
-  time = total_time(tab)
-  expect tab.is_visible(if best == 50.0 { "your best is 0:50.0" } else { "new best, was 8:20.0" })
-
-  tab.click("Menu")
-  tab.reload()
-  expect tab.texts(css(".choice span:last-child"))
-    == ["best {if best == 50.0 { "0:50.0" } else { time }}", "about 6 min", "best 20:34.5"]
-}
-
-test "records that can't be read are ignored" {
-  tab = open_tab("/")
-  tab.store(:local, "dragon-records", "scribble")
-  tab.reload()
-  expect tab.texts(css(".choice span:last-child")) == ["about 2 min", "about 6 min", "about 22 min"]
 }
 
 // Plays a run in Chromium, in a small window since that's quicker to draw.

@@ -96,7 +96,7 @@ fn tap_at(tab: BrowserTab, x: F64, y: F64) {
 
 fn tap_outside(tab: BrowserTab) { tap_at(tab, 100.0, -15.0) }
 
-test "a run can be finished after going back, and giving up the next leaves all that it won" {
+test "a run can be finished after Go back, and giving up the next leaves all that it won" {
   set_time_limit(360s)
   tab = open_and_start(:hatchling, frame_rate: 10)
   drive_until(tab, () => text_of(tab, ".checkpoint-count") == "9 of 33 checkpoints")

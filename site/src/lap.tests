@@ -178,7 +178,7 @@ test "wherever a car is lost, it's put at the nearest spot of its stretch, and c
   }
 }
 
-test "so it is after any steering, and no corner in which it left the paper is linked" (
+test "after any steering, a put-back is at the nearest spot, and no corner off the paper is linked" (
   moves: List<(Turn?, u8)>,
 ) {
   var lap = Lap(Track(4)), left_paper_in: Int? = none
@@ -245,7 +245,7 @@ test "no mark is drawn across the jump when a car is put back" {
   }
 }
 
-test "nor is one drawn when a car is put back in the middle of a drift on the paper" {
+test "a put-back in the middle of a drift on the paper ends that skid" {
   var lap = halfway_round_a_right()
   lap.car.course += 3.0
   lap.step(:right, tick)

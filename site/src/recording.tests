@@ -50,7 +50,7 @@ test "however a lap is driven, its recording has the car at every step, and each
   expect_a_true_replay(recording, steps)
 }
 
-test "so has the longest lap's, at the highest speeds" {
+test "the longest lap's recording has the car at every step, in about twenty poses a second" {
   (recording, steps) = driven(10, 1.0 / 120.0, [])
   expect_a_true_replay(recording, steps)
   expect F64(recording.poses.size) < 20.1 * recording.seconds()

@@ -1,7 +1,8 @@
-import test_tabs { BrowserTab, css, role, wait }
+import test_tabs { BrowserTab, css, open_tab, role, wait }
 import ./driver {
-  drive_hatchling_by_plan, finish_hatchling, gap_column, give_up, open_and_start, open_title,
-  planned_rate, planned_run, start, store_best, store_ghost, store_times, total_time, transform_of,
+  drive_hatchling_by_plan, drive_to_the_end, finish_hatchling, gap_column, give_up, open_and_start,
+  open_title, planned_rate, planned_run, start, store_best, store_ghost, store_times, total_time,
+  transform_of,
 }
 import ./ghost { retimed, text_of_laps }
 import ./recording { Recording }
@@ -15,6 +16,28 @@ const slowest = 770
 
 // The first of those starts to steer in lap 3, and the second in lap 4.
 const slow_to_slowest: List<Text> = ["0.0", "0.0", "−5.8", "−15.1", "0.0", "0.0"]
+
+test "a run's time is kept only if it's the best for its size" {
+  set_time_limit(360s)
+  best = each(50.0, 500.0)
+  tab = open_and_start(:hatchling)
+  store_times(tab, [(:elder, 1234.56), (:hatchling, best)])
+  drive_to_the_end(tab)
+  time = total_time(tab)
+  expect tab.is_visible(if best == 50.0 { "your best is 0:50.0" } else { "new best, was 8:20.0" })
+
+  tab.click("Menu")
+  tab.reload()
+  expect tab.texts(css(".choice span:last-child"))
+    == ["best {if best == 50.0 { "0:50.0" } else { time }}", "about 6 min", "best 20:34.5"]
+}
+
+test "records that can't be read are ignored" {
+  tab = open_tab("/")
+  tab.store(:local, "dragon-records", "scribble")
+  tab.reload()
+  expect tab.texts(css(".choice span:last-child")) == ["about 2 min", "about 6 min", "about 22 min"]
+}
 
 // Starts a run from the title screen, and gives it up.
 fn has_ghost(tab: BrowserTab, breed: Breed) -> Bool {
@@ -89,7 +112,7 @@ test "a run races the best of its start, and doesn't replace a better one from a
   expect gap_column(first) == List.filled(6, "0.0")
 }
 
-test "so does a tab that never heard of the other's best" {
+test "a tab that never heard of another's best races its own, and leaves the better one stored" {
   set_time_limit(360s)
   fast = planned_run(:hatchling)
   tab = open_title(frame_rate: planned_rate)

@@ -1,291 +1,40 @@
-import test_tabs { BrowserTab, css, wait }
-import ./driver {
-  drive_hatchling_by_plan, gap_column, numbers, open_and_start, open_title, path_of, planned_rate,
-  planned_run, play_frame, start, store_best, store_ghost, store_times, text_of, transform_of,
-}
-import ./game { Phase }
-import ./recording { Place, as_recorded }
-import ./turns { Turn }
-import ./vector { Vector, wrapped }
-import ./wording
+import test_tabs { becomes_true, css, role, wait }
+import ./driver { hold, numbers, open_and_start, path_of, transform_of }
 
 with test_tabs
 
-fn drawn(tab: BrowserTab, selector: Str) -> Place {
-  words = transform_of(tab, selector).replace("(", " ").replace(")", " ")
-  [x, y, degrees] = numbers(words) else panic("it isn't placed")
-  Place { position: Vector { x, y }, nose: degrees.to_radians() }
-}
+test "holding left finishes the first lap, and the track then swings out a copy with the marks" {
+  tab = open_and_start(:dragon)
+  wait(2300ms)
+  expect tab.is_visible(role(:img, "A paper track with 1 turn"))
+  hold(tab, "left", 1200ms)
+  expect tab.count(css(".fresh .left")) == 1 and tab.count(css(".guide path")) == 0
 
-fn distance(from: Vector, to: Vector) -> F64 { (to - from).length() }
+  expect becomes_true(3s, () => tab.count(css(".new-half")) == 1)
+  expect transform_of(tab, ".new-half") == "rotate(-90.00 200 -200)"
+  expect tab.count(css(".new-half .guide .right")) == 1
+  expect path_of(tab, ".new-half .strip") == "M100 -200A100 100 0 0 1 0 -300L0 -400"
+  first_lap_marks = path_of(tab, ".fresh path")
+  swinging_guide = path_of(tab, ".new-half .guide path")
+  wait(2300ms)
+  expect transform_of(tab, ".new-half") == "rotate(0.00 200 -200)"
 
-fn race(best: Game) -> BrowserTab {
-  tab = open_title(frame_rate: planned_rate)
-  store_best(tab, best)
-  start(tab, best.breed)
-  tab
-}
+  wait(500ms)
+  expect tab.is_visible(role(:img, "A paper track with 3 turns"))
+  expect tab.count(css(".guide .right")) == 1 and tab.count(css(".fresh path")) == 0
+  expect path_of(tab, ".faded path") == first_lap_marks
+  expect path_of(tab, ".strip")
+    == "M0 0L100 0A100 100 0 0 0 200 -100A100 100 0 0 0 100 -200A100 100 0 0 1 0 -300L0 -400"
+  expect transform_of(tab, ".car") == "translate(30 0) rotate(0.0)"
+  expect transform_of(tab, ".finish-line") == "translate(0 -370) rotate(-90.0)"
 
-fn play_until(tab: BrowserTab, edit game: Game, lap: Int, phase: Phase) {
-  while game.lap_number() != lap or game.phase != phase {
-    play_frame(tab, edit game, game.lap.stretch().turn)
-  }
-}
-
-fn is_standing(tab: BrowserTab) -> Bool { text_of(tab, ".banner") == "Back on the paper" }
-
-fn hold_until_put_back(tab: BrowserTab, edit game: Game, steering: Turn?) {
-  while not is_standing(tab) { play_frame(tab, edit game, steering) }
-}
-
-// The first corner is a left that sets off east from (100, 0).
-fn round_first_corner(degrees: F64) -> Place {
-  angle = degrees.to_radians()
-  position = Vector { x: 100.0 + 100.0 * angle.sin(), y: -100.0 + 100.0 * angle.cos() }
-  Place { position, nose: -angle }
-}
-
-// Whether it's at this place, to within a degree both round the corner and of its direction.
-fn is_at(found: Place, wanted: Place) -> Bool {
-  distance(found.position, wanted.position) < 1.75
-    and wrapped(found.nose - wanted.nose).to_degrees().abs() < 1.0
-}
-
-test "holding right is put back 25 degrees round the first corner, and then left finishes the lap" {
-  set_time_limit(120s)
-  tab = open_and_start(:hatchling, frame_rate: planned_rate)
-  var game = Game(:hatchling)
-  hold_until_put_back(tab, edit game, :right)
-  expect is_at(drawn(tab, ".car"), round_first_corner(25.0))
-
-  while is_standing(tab) { play_frame(tab, edit game, :left) }
-  while game.phase == :driving {
-    play_frame(tab, edit game, if game.lap.progress.passed == 1 { :left } else { none })
-    expect not is_standing(tab)
-  }
-
-  expect tab.is_visible("0 of 1 turn linked")
-}
-
-// The length of each straight piece of this lap's tire marks.
-fn mark_pieces(tab: BrowserTab) -> List<F64> {
-  var lengths = List<F64>()
-  for i in 1..=tab.count(css(".fresh path")) {
-    for line in path_of(tab, ".fresh path:nth-of-type({i})").split('M') {
-      points = numbers(line).chunks(2).map(pair => Vector { x: pair[0], y: pair[1] })
-      for at in 1..points.size { lengths.push(distance(points[at - 1], points[at])) }
-    }
-  }
-
-  lengths
-}
-
-test "holding left in lap 2 is put back 48 degrees round the red corner, with no chain or mark" {
-  set_time_limit(120s)
-  tab = open_and_start(:hatchling, frame_rate: planned_rate)
-  var game = Game(:hatchling)
-  play_until(tab, edit game, 2, :ready)
-  hold_until_put_back(tab, edit game, :left)
-
-  // That corner is a right that sets off west from (100, -200).
-  angle = 48.0.to_radians()
-  position = Vector { x: 100.0 - 100.0 * angle.sin(), y: -300.0 + 100.0 * angle.cos() }
-  expect is_at(drawn(tab, ".car"), Place { position, nose: 228.0.to_radians() })
-  expect text_of(tab, ".chain strong") == "×0"
-
-  // The marks begin again as it drives off. One across the jump would be over 90 long.
-  before = mark_pieces(tab).size
-  while game.phase == :driving { play_frame(tab, edit game, :left) }
-  expect mark_pieces(tab).size > before > 0 and mark_pieces(tab).all(length => length < 16.0)
-  expect tab.is_visible("2 of 3 turns linked")
-}
-
-test "a pause while the car stands in lap 6 keeps its spot, and the rest of its 0.9 seconds" {
-  set_time_limit(360s)
-  tab = open_and_start(:hatchling, frame_rate: planned_rate)
-  var game = Game(:hatchling)
-  play_until(tab, edit game, 6, :ready)
-  hold_until_put_back(tab, edit game, none)
-  spot = drawn(tab, ".car")
-  expect is_at(spot, round_first_corner(59.0))
-
-  wait(300ms)
-  tab.press("p")
-  wait(10s)
-  tab.click("Keep driving")
-  wait(800ms)
-  expect text_of(tab, "h1") == "Lap 6 of 6" and drawn(tab, ".car") == spot
-  for _ in 0..5 {
-    wait(100ms)
-    expect is_standing(tab) and drawn(tab, ".car") == spot
-  }
-
-  wait(100ms)
-  expect not is_standing(tab) and 0.0 < distance(drawn(tab, ".car").position, spot.position) < 2.0
-}
-
-test "a ghost jumps to the spot 59 degrees round, stands there with the car, and is never between" {
-  set_time_limit(120s)
-  tab = race(planned_run(:hatchling, idle_frames: 40))
-  wait(3500ms)
-  tab.set_frame_rate(100)
-  seen = List.filled_by(110, _ => {
-    wait(10ms)
-    (drawn(tab, ".ghost"), drawn(tab, ".car"))
-  })
-
-  // Until they're lost, both run straight along y = 0.
-  spot = round_first_corner(59.0)
-  jump = seen.find_where(((_, car)) => is_at(car, spot)) else panic("it wasn't put back")
-  expect 20 < jump < 25
-  expect seen[..jump].all(((pale, _)) => pale.position.y == 0.0 and pale.position.x > 230.0)
-  expect seen[jump..].all(((pale, car)) => is_at(pale, spot) and is_at(car, spot))
-}
-
-test "the same keys again keep the ghost level with the car, and draw the same dragon" {
-  set_time_limit(360s)
-  tab = open_and_start(:hatchling, frame_rate: planned_rate)
-
-  // The first corner is missed, so that both are put back.
-  drive_hatchling_by_plan(tab, idle_frames: 40)
-  tab.click("Save")
-  tab.reload()
-
-  start(tab, :hatchling)
-  var game = Game(:hatchling)
-  for frame in 0..10_000 {
-    play_frame(tab, edit game, if frame < 40 { none } else { game.lap.stretch().turn })
-    is_racing = game.phase is :ready | :driving | :finished
-    expect tab.count(css(".ghost")) == if is_racing { 1 } else { 0 }
-    if game.phase == :over { break }
-    if game.phase is not :ready | :driving { continue }
-
-    (pale, car) = (drawn(tab, ".ghost"), drawn(tab, ".ghost + .car"))
-    expect distance(pale.position, car.position) < 4.0
-      and wrapped(pale.nose - car.nose).abs() < 0.15
-    expect text_of(tab, ".to-best strong") == "0.0"
-  }
-
-  expect gap_column(tab) == List.filled(6, "0.0")
-  expect tab.texts(css(".totals dt"))[0].starts_with("your best is")
-  tab.click("Save")
-  [first, second] = tab.downloads() else panic("there should be two downloads")
-  expect first == second
-}
-
-// A Hatchling at 60 frames a second, which runs wide at lap 4's third corner. It also returns the
-// lap's clock when it was put back, where it was just before, and where it was put.
-fn best_with_a_put_back() -> (Game, F64, Vector, Vector) {
-  var game = Game(:hatchling), lost = Vector {}
-  while game.lap_number() < 4 or game.lap.progress.passed < 3 { game.autoplay(1.0 / 60.0) }
-  while game.lap.restart_wait <= 0.0 {
-    lost = game.lap.car.position
-    game.advance(none, 1.0 / 60.0)
-  }
-
-  (put_back_at, spot) = (game.lap.seconds, as_recorded(game.lap.car.position))
-  while not game.is_ending() { game.autoplay(1.0 / 60.0) }
-  (game, put_back_at, lost, spot)
-}
-
-test "where the best run was put back, the ghost jumps and stands, at any frame rate" {
-  set_time_limit(360s)
-  (best, put_back_at, lost, spot) = best_with_a_put_back()
-  tab = race(best)
-  var game = Game(:hatchling)
-  play_until(tab, edit game, 4, :driving)
-
-  // The car isn't steered in this lap, and so stays behind.
-  wait(Duration.from_ms(recording.ms_of(put_back_at - game.lap.seconds - 0.5)))
-  (rate, pause) = each((10, 100ms), (144, 7ms))
-  tab.set_frame_rate(rate)
-  seen = List.filled_by(2 * rate, _ => {
-    wait(pause)
-    drawn(tab, ".ghost").position
-  })
-
-  frame = F64(pause.ms()) / 1000.0
-  jump = seen.find(spot) else panic("it never stood at the spot")
-  expect (F64(jump + 1) * frame).is_near(0.5, frame + 0.03)
-  expect distance(seen[jump - 1], lost) < 200.0 * frame + 4.0 and distance(lost, spot) > 90.0
-  for i in 1..seen.size {
-    expect i == jump or distance(seen[i - 1], seen[i]) < 345.0 * frame
-  }
-
-  expect 0.9 <= F64(seen.count(position => position == spot)) * frame <= 1.0
-}
-
-// The page stored this when a lost car went back to its last checkpoint. It's a Hatchling that ran
-// straight off the first corner of lap 1, and was lost at 0:02.0.
-const checkpoint_ghost: [u8] = embed "golden/checkpoint_ghost.json"
-
-test "an older page's best is still shown and raced, and its ghost jumps to the corner's start" {
-  set_time_limit(120s)
-  tab = open_title(frame_rate: planned_rate)
-  store_times(tab, [(:hatchling, 90.8166666666645)])
-  store_ghost(tab, :hatchling, checkpoint_ghost.utf8_lossy())
-  tab.reload()
-  expect tab.is_visible("best 1:30.8")
-
-  start(tab, :hatchling)
-  wait(3700ms)
-  expect distance(drawn(tab, ".ghost").position, Vector { x: 262.0 }) < 4.0
-  for _ in 0..9 {
-    wait(100ms)
-    expect transform_of(tab, ".ghost") == "translate(100 0) rotate(0.0)"
-  }
-}
-
-test "the ghost stands through a pause, drives on while the car is lost, and waits at the finish" {
-  set_time_limit(360s)
-  best = planned_run(:hatchling)
-  tab = race(best)
-  var game = Game(:hatchling)
-  play_until(tab, edit game, 5, :driving)
-  while game.lap.progress.passed < 7 { play_frame(tab, edit game, game.lap.stretch().turn) }
-
-  before = drawn(tab, ".ghost")
-  tab.press("p")
-  wait(10s)
-  expect drawn(tab, ".ghost") == before
-  tab.click("Keep driving")
-  for _ in 0..8 {
-    wait(100ms)
-    expect drawn(tab, ".ghost") == before
-  }
-
-  // The eighth stretch nearly touches the twelfth, which the car swerves onto.
-  for _ in 0..3 { play_frame(tab, edit game, :left) }
-  var has_crossed_later = false, has_waited = false
-  while game.lap.progress.passed == 7 {
-    expect text_of(tab, ".to-best strong") == "0.0"
-    was = drawn(tab, ".ghost").position
-    play_frame(tab, edit game, if has_waited { game.lap.stretch().turn } else { none })
-    expect distance(was, drawn(tab, ".ghost").position) > 15.0
-    if game.lap.track.stretches[11].covers(drawn(tab, ".car").position) { has_crossed_later = true }
-    if tab.count(css(".car.waiting")) == 1 { has_waited = true }
-  }
-
-  seconds_lost = game.recordings[4].splits[7] - best.recordings[4].splits[7]
-  expect has_crossed_later and has_waited and seconds_lost.is_near(1.76, 0.01)
-  expect text_of(tab, ".to-best strong") == wording.gap(seconds_lost)
-
-  finish = game.lap.track.stretches[32].end.center.vector()
-  while game.lap.progress.passed < 30 { play_frame(tab, edit game, game.lap.stretch().turn) }
-  waiting = drawn(tab, ".ghost")
-  expect distance(waiting.position, finish) < 36.0
-  play_until(tab, edit game, 5, :finished)
-  expect drawn(tab, ".ghost") == waiting
-  play_until(tab, edit game, 6, :ready)
-  expect transform_of(tab, ".ghost") == transform_of(tab, ".car") == "translate(30 0) rotate(0.0)"
-}
-
-test "a ghost that's still out on the lap stops when the car finishes" {
-  set_time_limit(120s)
-  tab = race(planned_run(:hatchling, idle_frames: 40))
-  var game = Game(:hatchling)
-  play_until(tab, edit game, 1, :finished)
-  stopped = drawn(tab, ".ghost")
-  wait(1s)
-  expect drawn(tab, ".ghost") == stopped and tab.is_visible("Lap 1 in 0:02.2")
+  // Each tire's line is drawn backward, after a quarter turn round (200, -200).
+  expect path_of(tab, ".guide path") == swinging_guide
+  (marks, guide) = (numbers(first_lap_marks), numbers(swinging_guide))
+  expected = marks.chunks(marks.size / 2)
+    .list()
+    .flat_map(line => line.chunks(2).map(point => [-point[1], point[0] - 400.0]).reversed())
+    .flat_map(point => point)
+  expect guide.size == expected.size > 40
+  for i, number in guide { expect number.is_near(expected[i], 0.11) }
 }
