@@ -1,5 +1,6 @@
 import test_tabs { css, wait }
-import ./driver { lit_pad, open_and_start, open_title, transform_of }
+import ./driver { open_and_start, open_title }
+import ./reader { lit_pad, transform_of }
 
 with test_tabs
 

@@ -1,5 +1,6 @@
 import test_tabs { BrowserTab, css, role, wait }
-import ./driver { drive_to_banner, drive_until, open_and_start, seconds_in, text_of, transform_of }
+import ./driver { drive_to_banner, drive_until, open_and_start }
+import ./reader { seconds_in, text_of, transform_of }
 
 with test_tabs
 

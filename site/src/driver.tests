@@ -1,10 +1,10 @@
-// Helpers for page tests, which play the game as a person would.
+// Helpers for page tests, which play the game as a person would. Those that read the page are in
+// reader.tests.
 import test_tabs { BrowserTab, css, open_tab, wait }
 import ./game { Breed, Game, Phase }
 import ./ghost
-import ./recording { Place }
+import ./reader { is_muted, text_of }
 import ./turns { Turn }
-import ./vector { Vector, wrapped }
 
 // A planned run has this many frames a second, so its page has to have as many.
 pub const planned_rate = 10
@@ -35,6 +35,13 @@ pub fn give_up(tab: BrowserTab) {
   for button in ["Pause", "Give up this run", "Give up"] { tab.click(button) }
 }
 
+// Reloads the page, and returns whether the browser asked first. A test's tab always agrees to go.
+pub fn reload_asks(tab: BrowserTab) -> Bool {
+  asked = tab.browser_messages().size
+  tab.reload()
+  tab.browser_messages()[asked..] == ["Leave site?"]
+}
+
 // Each of these is the buttons that lead from a new run to one of its screens.
 pub const ways_to_screens: List<List<Text>> = [
   [],
@@ -49,40 +56,6 @@ pub fn hold(tab: BrowserTab, key: Str, time: Duration) {
   tab.key_down(key)
   wait(time)
   tab.key_up(key)
-}
-
-// The side that the page shows the car being steered to, if any.
-pub fn lit_pad(tab: BrowserTab) -> Text {
-  ["left", "right"].filter(side => tab.count(css(".pads .held.{side}")) == 1).join("")
-}
-
-// The heading of the dialog that's up, or else whether a run is being driven.
-pub fn screen_of(tab: BrowserTab) -> Text {
-  if tab.count(css(".title")) == 1 { return "title" }
-  tab.texts(css("dialog h2")).first() else "driving"
-}
-
-pub fn is_muted(tab: BrowserTab) -> Bool {
-  tab.attribute(css("[aria-label=Mute]"), "aria-pressed") == "true"
-}
-
-pub fn path_of(tab: BrowserTab, selector: Str) -> Text {
-  tab.attribute(css(selector), "d") else panic("it has no path")
-}
-
-// The transform of the one element that matches.
-pub fn transform_of(tab: BrowserTab, selector: Str) -> Text {
-  tab.attribute(css(selector), "transform") else panic("it has no transform")
-}
-
-// The gauges, then the car or the half that's unfolding, and then this lap's marks. None of it may
-// change while a run is paused.
-pub fn run_as_shown(tab: BrowserTab) -> List<Text> {
-  marks = List.filled_by(tab.count(css(".fresh path")), i => {
-    path_of(tab, ".fresh path:nth-of-type({i + 1})")
-  })
-
-  [text_of(tab, ".dashboard"), transform_of(tab, ".car, .new-half")] + marks
 }
 
 // Holds the key that the first pace note calls for, until `is_done`. It looks twenty times a
@@ -103,6 +76,32 @@ pub fn drive_until(tab: BrowserTab, is_done: fn() -> Bool) {
   }
 
   if held is some(key) { tab.key_up(key) }
+}
+
+pub fn drive_to_banner(tab: BrowserTab, words: Str) {
+  drive_until(tab, () => text_of(tab, ".banner").contains(words))
+}
+
+pub fn drive_to_the_end(tab: BrowserTab) {
+  tab.set_frame_rate(20)
+  drive_until(tab, () => tab.count(css(".finale")) == 1)
+}
+
+pub type RunPoint = ready | driving | paused | resuming | finished | unfolding
+
+// Opens the page, and takes a new run to this point.
+pub fn run_at(point: RunPoint) -> BrowserTab {
+  tab = open_and_start(:dragon, frame_rate: 20)
+  match point {
+    :ready => {}
+    :driving => wait(2s)
+    :paused => tab.press("p")
+    :resuming => for _ in 0..2 { tab.press("p") }
+    :finished => drive_to_banner(tab, "Lap 1 in")
+    :unfolding => drive_to_banner(tab, "new turn")
+  }
+
+  tab
 }
 
 // The run that `drive_hatchling_by_plan` comes to, and the same for the other sizes.
@@ -172,92 +171,4 @@ pub fn store_ghost(tab: BrowserTab, breed: Breed, text: Text?, is_heard: Bool = 
 pub fn store_best(tab: BrowserTab, best: Game, is_heard: Bool = true) {
   store_times(tab, [(best.breed, best.seconds())], is_heard: is_heard)
   store_ghost(tab, best.breed, ghost.text_for(best), is_heard: is_heard)
-}
-
-// The best times that the title screen shows.
-pub fn best_times(tab: BrowserTab) -> List<Text> { tab.texts(css(".choice .best")) }
-
-// The run's time, on the results.
-pub fn total_time(tab: BrowserTab) -> Text { tab.texts(css(".totals dd"))[0] }
-
-// The path of the skids in the part of the finished dragon that this lap added.
-pub fn skids_of(tab: BrowserTab, lap: Int) -> Text {
-  path_of(tab, ".portrait g:nth-child({lap}) .skids")
-}
-
-// The results' "To best" column.
-pub fn gap_column(tab: BrowserTab) -> List<Text> { tab.texts(css(".laps td:nth-child(5)")) }
-
-pub fn text_of(tab: BrowserTab, selector: Str) -> Text { tab.texts(css(selector)).join(" | ") }
-
-pub fn drive_to_banner(tab: BrowserTab, words: Str) {
-  drive_until(tab, () => text_of(tab, ".banner").contains(words))
-}
-
-// The numbers in a path or a viewBox.
-pub fn numbers(text: Text?) -> List<F64> {
-  (text else "")
-    .replace("M", " ")
-    .replace("L", " ")
-    .words()
-    .list()
-    .filter_map(word => word.to_float())
-}
-
-// Reloads the page, and returns whether the browser asked first. A test's tab always agrees to go.
-pub fn reload_asks(tab: BrowserTab) -> Bool {
-  asked = tab.browser_messages().size
-  tab.reload()
-  tab.browser_messages()[asked..] == ["Leave site?"]
-}
-
-pub fn is_pulling_back(tab: BrowserTab) -> Bool { tab.count(css(".stage.sliding")) == 1 }
-
-pub type RunPoint = ready | driving | paused | resuming | finished | unfolding
-
-// Opens the page, and takes a new run to this point.
-pub fn run_at(point: RunPoint) -> BrowserTab {
-  tab = open_and_start(:dragon, frame_rate: 20)
-  match point {
-    :ready => {}
-    :driving => wait(2s)
-    :paused => tab.press("p")
-    :resuming => for _ in 0..2 { tab.press("p") }
-    :finished => drive_to_banner(tab, "Lap 1 in")
-    :unfolding => drive_to_banner(tab, "new turn")
-  }
-
-  tab
-}
-
-// Where the one car that matches is drawn.
-pub fn drawn(tab: BrowserTab, selector: Str) -> Place {
-  words = transform_of(tab, selector).replace("(", " ").replace(")", " ")
-  [x, y, degrees] = numbers(words) else panic("it isn't placed")
-  Place { position: Vector { x, y }, nose: degrees.to_radians() }
-}
-
-pub fn distance(from: Vector, to: Vector) -> F64 { (to - from).length() }
-
-// The first corner is a left that sets off east from (100, 0).
-pub fn round_first_corner(degrees: F64) -> Place {
-  angle = degrees.to_radians()
-  position = Vector { x: 100.0 + 100.0 * angle.sin(), y: -100.0 + 100.0 * angle.cos() }
-  Place { position, nose: -angle }
-}
-
-// Whether it's at this place, to within a degree both round the corner and of its direction.
-pub fn is_at(found: Place, wanted: Place) -> Bool {
-  distance(found.position, wanted.position) < 1.75
-    and wrapped(found.nose - wanted.nose).to_degrees().abs() < 1.0
-}
-
-// The seconds of a time that's under a minute, at the end of some words.
-pub fn seconds_in(words: Str) -> F64 {
-  words.cut_last(':').1?.to_float() else panic("there's no time")
-}
-
-pub fn drive_to_the_end(tab: BrowserTab) {
-  tab.set_frame_rate(20)
-  drive_until(tab, () => tab.count(css(".finale")) == 1)
 }

@@ -2,9 +2,10 @@ import codec
 import sha256 { sha256 }
 import test_tabs { BoundingBox, BrowserTab, css, role, wait }
 import ./driver {
-  drive_hatchling_by_plan, drive_to_the_end, finish_hatchling, numbers, open_and_start, open_title,
-  path_of, planned_rate, skids_of, text_of,
+  drive_hatchling_by_plan, drive_to_the_end, finish_hatchling, open_and_start, open_title,
+  planned_rate,
 }
+import ./reader { numbers, path_of, skids_of, text_of }
 
 with test_tabs
 

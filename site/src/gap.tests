@@ -1,10 +1,11 @@
 import test_tabs { BrowserTab, css, wait }
 import ./driver {
-  drive_hatchling_by_plan, drive_to_banner, finish_hatchling, gap_column, give_up, open_and_start,
-  open_title, planned_rate, planned_run, play_frame, start, store_ghost, store_times, text_of,
+  drive_hatchling_by_plan, drive_to_banner, finish_hatchling, give_up, open_and_start, open_title,
+  planned_rate, planned_run, play_frame, start, store_ghost, store_times,
 }
 import ./game { Game }
 import ./ghost { retimed, text_of_laps }
+import ./reader { gap_column, text_of }
 import ./wording { clock }
 
 with test_tabs

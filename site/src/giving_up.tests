@@ -1,9 +1,7 @@
 // Giving up a run, and the question that comes first.
 import test_tabs { BoundingBox, BrowserTab, css, role, wait }
-import ./driver {
-  drive_to_banner, drive_until, give_up, open_and_start, run_as_shown, screen_of, text_of,
-  ways_to_screens,
-}
+import ./driver { drive_to_banner, drive_until, give_up, open_and_start, ways_to_screens }
+import ./reader { run_as_shown, screen_of, text_of }
 
 with test_tabs
 

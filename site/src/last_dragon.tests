@@ -1,9 +1,9 @@
 // "Your last dragon", which brings back the results of the last run that was finished.
 import test_tabs { BrowserTab, css, wait }
 import ./driver {
-  best_times, drive_hatchling_by_plan, drive_to_banner, finish_hatchling, give_up, open_title,
-  path_of, planned_rate, skids_of, text_of, total_time, transform_of,
+  drive_hatchling_by_plan, drive_to_banner, finish_hatchling, give_up, open_title, planned_rate,
 }
+import ./reader { best_times, path_of, skids_of, text_of, total_time, transform_of }
 
 with test_tabs
 

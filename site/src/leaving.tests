@@ -1,8 +1,7 @@
 // When the browser asks before the page is left. What happens if you stay is in pause.tests.
 import test_tabs { open_tab, wait }
-import ./driver {
-  RunPoint, drive_until, give_up, is_pulling_back, open_and_start, reload_asks, run_at, start,
-}
+import ./driver { RunPoint, drive_until, give_up, open_and_start, reload_asks, run_at, start }
+import ./reader { is_pulling_back }
 
 with test_tabs
 

@@ -1,5 +1,6 @@
 import test_tabs { becomes_true, wait }
-import ./driver { lit_pad, open_and_start, pads }
+import ./driver { open_and_start, pads }
+import ./reader { lit_pad }
 
 with test_tabs
 

@@ -1,8 +1,10 @@
 // Pausing and resuming, by each thing that can do it, and what a pause does to the controls.
 import test_tabs { BrowserTab, becomes_true, css, open_tab, role, wait }
 import ./driver {
-  RunPoint, drive_until, is_muted, is_pulling_back, lit_pad, open_and_start, pads, reload_asks,
-  run_as_shown, run_at, screen_of, text_of, transform_of, ways_to_screens,
+  RunPoint, drive_until, open_and_start, pads, reload_asks, run_at, ways_to_screens,
+}
+import ./reader {
+  is_muted, is_pulling_back, lit_pad, run_as_shown, screen_of, text_of, transform_of,
 }
 
 with test_tabs

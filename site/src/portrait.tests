@@ -1,5 +1,5 @@
-import ./driver { numbers }
 import ./lap { driven_by_hand }
+import ./reader { numbers }
 import ./skids { Print }
 import ./surveyor
 import ./vector { Vector }

@@ -1,10 +1,10 @@
 // A lost car being put back, as the page shows it. The tests of the rule itself are in lap.tests.
 import test_tabs { BrowserTab, becomes_true, css, role, wait }
-import ./driver {
-  distance, drawn, drive_to_banner, is_at, numbers, open_and_start, path_of, planned_rate,
-  play_frame, play_until, round_first_corner, seconds_in, text_of, transform_of,
-}
+import ./driver { drive_to_banner, open_and_start, planned_rate, play_frame, play_until }
 import ./game { Game }
+import ./reader {
+  distance, drawn, is_at, numbers, path_of, round_first_corner, seconds_in, text_of, transform_of,
+}
 import ./recording { Place }
 import ./turns { Turn }
 import ./vector { Vector }

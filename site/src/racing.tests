@@ -1,11 +1,11 @@
 // The ghost as the page draws it. Its gaps are in gap.tests, and keeping it is in records.tests.
 import test_tabs { BrowserTab, css, wait }
 import ./driver {
-  distance, drawn, drive_hatchling_by_plan, gap_column, is_at, open_and_start, open_title,
-  planned_rate, planned_run, play_frame, play_until, round_first_corner, start, store_best,
-  store_ghost, store_times, text_of, transform_of,
+  drive_hatchling_by_plan, open_and_start, open_title, planned_rate, planned_run, play_frame,
+  play_until, start, store_best, store_ghost, store_times,
 }
 import ./game { Game }
+import ./reader { distance, drawn, gap_column, is_at, round_first_corner, text_of, transform_of }
 import ./recording { as_recorded }
 import ./vector { Vector, wrapped }
 import ./wording

@@ -1,10 +1,10 @@
 import test_tabs { BrowserTab, css, open_tab, role, wait }
 import ./driver {
-  drive_hatchling_by_plan, drive_to_the_end, finish_hatchling, gap_column, give_up, open_and_start,
-  open_title, planned_rate, planned_run, start, store_best, store_ghost, store_times, total_time,
-  transform_of,
+  drive_hatchling_by_plan, drive_to_the_end, finish_hatchling, give_up, open_and_start, open_title,
+  planned_rate, planned_run, start, store_best, store_ghost, store_times,
 }
 import ./ghost { retimed, text_of_laps }
+import ./reader { gap_column, total_time, transform_of }
 import ./recording { Recording }
 import ./wording { clock }
 

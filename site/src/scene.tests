@@ -1,5 +1,6 @@
 import test_tabs { becomes_true, css, role, wait }
-import ./driver { hold, numbers, open_and_start, path_of, transform_of }
+import ./driver { hold, open_and_start }
+import ./reader { numbers, path_of, transform_of }
 
 with test_tabs
 

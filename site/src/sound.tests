@@ -1,5 +1,5 @@
 import test_tabs { becomes_true, open_tab, role, wait }
-import ./driver { is_muted }
+import ./reader { is_muted }
 
 with test_tabs
 

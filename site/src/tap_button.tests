@@ -1,5 +1,6 @@
 import test_tabs { BrowserTab, css, wait }
-import ./driver { is_muted, lit_pad, open_and_start, pads, screen_of }
+import ./driver { open_and_start, pads }
+import ./reader { is_muted, lit_pad, screen_of }
 
 with test_tabs
 

@@ -1,5 +1,6 @@
 import test_tabs { becomes_true, css, open_tab, role, wait }
-import ./driver { best_times, open_title, planned_rate, text_of }
+import ./driver { open_title, planned_rate }
+import ./reader { best_times, text_of }
 
 with test_tabs
 
