@@ -6,8 +6,8 @@ That takes a layout for each of thousands of frames, which is too slow for a pag
 import sys
 
 sys.dont_write_bytecode = True
-from in_chromium import main
-from whole_runs import DRIVER, start
+from driver import start, take_over_frames
+from harness import main
 
 WATCHER = """
 const box = element => element.getBoundingClientRect()
@@ -95,11 +95,6 @@ WINDOWS = [(width, height)
            for height in [320, 400, 500, 501, 568, 650, 900] if max(width, height) >= 568]
 
 
-def resize(tab, width, height):
-    tab.call("Emulation.setDeviceMetricsOverride", width=width, height=height, deviceScaleFactor=1,
-             mobile=False)
-
-
 def check_every_window(tab):
     """Tries each kind of banner, with the longest advice and the longest formula."""
     start(tab, "Hatchling")
@@ -108,7 +103,7 @@ def check_every_window(tab):
         tab.evaluate(code)
         found = []
         for window in WINDOWS:
-            resize(tab, *window)
+            tab.resize(*window)
             found += tab.evaluate("faultsAtAnyFigures()")
         assert not found, sorted(set(found))
     tab.evaluate("drive()")
@@ -116,14 +111,14 @@ def check_every_window(tab):
 
 
 def play(tab, url):
-    tab.call("Page.addScriptToEvaluateOnNewDocument", source=DRIVER + WATCHER)
+    take_over_frames(tab, WATCHER)
     tab.load("Page.navigate", url=url)
     tab.press("Mute")
     for _ in ["with no ghost", "with one"]:
         check_every_window(tab)
 
     for window in [(1366, 650), (1280, 800), (390, 664), (320, 568), (568, 320)]:
-        resize(tab, *window)
+        tab.resize(*window)
         start(tab, "Hatchling")
         found, put_backs = tab.evaluate("watchPutBacks()")
         assert not found and put_backs > 100, (found[:3], len(found), put_backs)
@@ -132,7 +127,7 @@ def play(tab, url):
 
     tab.evaluate("localStorage.removeItem('dragon-records')")
     tab.load("Page.reload")
-    resize(tab, 320, 568)
+    tab.resize(320, 568)
     for has_ghost in [False, True]:
         start(tab, "Hatchling")
         assert (tab.text_of(".to-best") is not None) == has_ghost

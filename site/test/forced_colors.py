@@ -5,9 +5,8 @@ import sys
 import zlib
 
 sys.dont_write_bytecode = True
-from in_chromium import main
-
-SIZES = ["Hatchling", "Dragon", "Elder"]
+from driver import SIZES, choose, give_up
+from harness import main
 
 
 def first_pixel(png):
@@ -50,7 +49,7 @@ def play(tab, url):
         tab.evaluate("document.querySelector('.title').getAnimations().forEach(fade => fade.finish())")
         assert marked_sizes(tab) == ["Dragon"], scheme
         for size in SIZES:
-            tab.evaluate(f"document.querySelector('[aria-label={size}]').click()")
+            choose(tab, size)
             for focused in [f"[aria-label={size}]", ".primary"]:
                 tab.evaluate(f"document.querySelector({focused!r}).focus()")
                 assert marked_sizes(tab) == [size], (scheme, focused)
@@ -62,8 +61,7 @@ def play(tab, url):
             tab.call("Input.dispatchKeyEvent", type="keyDown", code=code)
             assert standing_out(tab, pads, ".dashboard") == [side], scheme
             tab.call("Input.dispatchKeyEvent", type="keyUp", code=code)
-        for button in ["Pause", "Give up this run", "Give up"]:
-            tab.press(button)
+        give_up(tab)
 
 
 if __name__ == "__main__":

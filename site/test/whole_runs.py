@@ -6,47 +6,10 @@ A page test is too slow for that, so this gives the page its frames as fast as i
 import sys
 
 sys.dont_write_bytecode = True
-from in_chromium import main
+from driver import SIZES, give_up, start, take_over_frames
+from harness import main
 
-# Each frame is a tenth of a second. `drive` holds the key that the first pace note calls for, and
-# returns the furthest that the ghost was from the car, and the last lap that it was seen in.
-DRIVER = """
-let waiting = new Map(), lastId = 0, now = 0
-requestAnimationFrame = callback => (waiting.set(++lastId, callback), lastId)
-cancelAnimationFrame = id => waiting.delete(id)
-
-const find = selector => document.querySelector(selector)
-const key = (type, code) =>
-    find("main").dispatchEvent(new KeyboardEvent(type, { code, key: code, bubbles: true }))
-const place = selector => find(selector).getAttribute("transform").match(/-?[\\d.]+/g)
-
-async function frame() {
-    const callbacks = waiting
-    waiting = new Map()
-    now += 100
-    callbacks.forEach(callback => callback(now))
-    await scheduler.yield()
-}
-
-async function drive(until, idleFrames = 0) {
-    let held = null, furthest = 0, lap = null
-    for (let i = 0; i < idleFrames; i++) await frame()
-    while (!find(".finale") && !(until && find(".dashboard").textContent.includes(until))) {
-        const wanted = find(".now.left") ? "ArrowLeft" : find(".now.right") ? "ArrowRight" : null
-        if (wanted != held && held) key("keyup", held)
-        if (wanted != held && wanted) key("keydown", wanted)
-        held = wanted
-        await frame()
-        if (find(".ghost") && find(".pace-notes")) {
-            const [ghost, car] = [place(".ghost"), place(".car")]
-            furthest = Math.max(furthest, Math.hypot(ghost[0] - car[0], ghost[1] - car[1]))
-            lap = find("h1").textContent
-        }
-    }
-    if (held) key("keyup", held)
-    return [furthest, lap]
-}
-
+FILLER = """
 // Leaves no room for even one more character.
 function fillStorage() {
     for (let size = 1 << 22, filler = ""; size >= 1; size /= 2) {
@@ -58,20 +21,11 @@ function fillStorage() {
 }
 """
 
-SIZES = ["Hatchling", "Dragon", "Elder"]
-
-
-def start(tab, size):
-    tab.evaluate(f"find('[aria-label={size}]').click()")
-    tab.press("Start driving")
-
 
 def has_ghost(tab, size):
     start(tab, size)
     found = tab.evaluate("find('.ghost') != null")
-    tab.press("Pause")
-    tab.press("Give up this run")
-    tab.press("Give up")
+    give_up(tab)
     return found
 
 
@@ -80,9 +34,8 @@ def right_edge(tab, selector):
 
 
 def play(tab, url):
-    tab.call("Page.addScriptToEvaluateOnNewDocument", source=DRIVER)
-    tab.call("Emulation.setDeviceMetricsOverride", width=320, height=568, deviceScaleFactor=1,
-             mobile=False)
+    take_over_frames(tab, FILLER)
+    tab.resize(320, 568)
     tab.load("Page.navigate", url=url)
     tab.press("Mute")
     for size in SIZES:

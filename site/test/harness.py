@@ -1,8 +1,7 @@
-#!/usr/bin/env python3
-"""Tries the built page in Chromium, for the two things that a page test can't do.
+"""The harness that every script here shares. It's no test itself.
 
-Those are to answer the browser's own question with "Stay", and to press two buttons before the
-page is drawn again.
+`main` serves the built page, starts Chromium and hands a script its `Tab`. What the scripts share
+about playing the game is in driver.py.
 """
 import functools
 import http.server
@@ -58,6 +57,10 @@ class Tab:
     def text_of(self, selector):
         return self.evaluate(f"document.querySelector({selector!r})?.textContent")
 
+    def resize(self, width, height):
+        self.call("Emulation.setDeviceMetricsOverride", width=width, height=height,
+                  deviceScaleFactor=1, mobile=False)
+
     def wait_until(self, is_done):
         while not is_done():
             time.sleep(0.05)
@@ -76,59 +79,13 @@ class Tab:
             assert message.get("method") != "Page.javascriptDialogOpening", "it shouldn't have asked"
         self.wait_until(lambda: self.text_of(".title"))
 
-    def leave_but_stay(self, method, **params):
-        """Tries to leave, and takes a while to decide to stay."""
-        self.send(method, **params)
-        while (message := self.receive()).get("method") != "Page.javascriptDialogOpening":
-            assert message.get("method") != "Page.frameNavigated", "it should have asked"
-        assert message["params"]["type"] == "beforeunload"
-        time.sleep(1)
-        self.call("Page.handleJavaScriptDialog", accept=False)
-
-
-# The run as it's shown: its lap, checkpoints, clock and chain, and the car.
-STANDING = """[document.querySelector(".dashboard").textContent,
-    document.querySelector(".car").getAttribute("transform")]"""
-
-
-def play(tab, url):
-    tab.load("Page.navigate", url=url)
-    tab.press("Start driving")
-
-    # This notes the run at the very moment that the browser asks.
-    tab.evaluate(f"addEventListener('beforeunload', () => {{ window.asked_at = {STANDING} }}, true)")
-    earlier = tab.call("Page.getNavigationHistory")["entries"][0]["id"]
-    for method, params in [
-        ("Page.reload", {}),
-        ("Page.navigateToHistoryEntry", {"entryId": earlier}),
-        ("Page.close", {}),
-    ]:
-        clock = tab.text_of("[role=timer]")
-        tab.wait_until(lambda: tab.text_of("[role=timer]") != clock)
-        for _ in ["while driving", "while paused"]:
-            tab.leave_but_stay(method, **params)
-            time.sleep(0.5)
-            assert tab.text_of(".pause h2") == "Paused", method
-            assert tab.evaluate(STANDING) == tab.evaluate("asked_at"), method
-        tab.press("Keep driving")
-
-    # Resuming doesn't get past the question, and going back just after giving up doesn't take over
-    # the title screen's run.
-    tab.press("Pause")
-    tab.press("Give up this run", "Keep driving")
-    assert tab.text_of(".pause h2") == "Give up this run?"
-    tab.press("Give up", "Go back")
-    time.sleep(1.5)
-    assert tab.text_of(".title") and tab.text_of(".dashboard") is None
-    tab.load("Page.reload")
-
 
 class QuietFiles(http.server.SimpleHTTPRequestHandler):
     def log_message(self, *_):
         pass
 
 
-def give_up(*_):
+def time_out(*_):
     raise TimeoutError("the page never got there")
 
 
@@ -138,7 +95,7 @@ def main(play):
         with open(os.environ["SKIP_FILE"], "w") as reason:
             return reason.write("Chromium isn't on the PATH.")
 
-    signal.signal(signal.SIGALRM, give_up)
+    signal.signal(signal.SIGALRM, time_out)
     signal.alarm(180)
     files = functools.partial(QuietFiles, directory=os.environ["SITE"])
     server = http.server.ThreadingHTTPServer(("127.0.0.1", 0), files)
@@ -156,7 +113,3 @@ def main(play):
                 play(Tab(chromium), f"http://127.0.0.1:{server.server_port}/")
             finally:
                 chromium.terminate()
-
-
-if __name__ == "__main__":
-    main(play)
