@@ -110,3 +110,14 @@ test "a finger that slides off a button, or is interrupted, doesn't press it" {
   tab.cancel_touch()
   expect screen_of(tab) == "driving"
 }
+
+test "a finger that's lifted 15 pixels left of Pause doesn't press it, and one 5 pixels left does" {
+  set_time_limit(120s)
+  tab = start_on_a_phone()
+  for (x, screen) in [(-15.0, "driving"), (-5.0, "Paused")] {
+    tab.finger_down("Pause", 20.0, 20.0)
+    tab.finger_move("Pause", x, 20.0)
+    tab.finger_up()
+    expect screen_of(tab) == screen
+  }
+}

@@ -1,6 +1,6 @@
-import test_tabs { becomes_true, css, open_tab, role, wait }
-import ./driver { open_title, planned_rate }
-import ./reader { best_times, text_of }
+import test_tabs { becomes_true, css, open_blank_tab, open_tab, role, wait }
+import ./driver { open_title, planned_rate, start }
+import ./reader { best_times, text_of, transform_of }
 
 with test_tabs
 
@@ -44,4 +44,21 @@ test "the title screen's own run leaves no last dragon, no best time and no ghos
   expect becomes_true(6s, () => tab.count(css(".portrait")) == 0)
   expect not tab.is_visible("Your last dragon") and best_times(tab).is_empty()
   expect tab.stored_keys(:local) == ["dragon-muted"]
+}
+
+test "with reduced motion the title screen's run stands still, and a run can still be driven" {
+  set_time_limit(120s)
+  tab = open_blank_tab()
+  tab.set_reduced_motion(true)
+  tab.visit("/")
+  tab.set_frame_rate(10)
+  car = transform_of(tab, ".car")
+  wait(10s)
+  expect tab.is_visible(role(:img, "A paper track with 63 turns"))
+  expect transform_of(tab, ".car") == car
+
+  start(tab, :hatchling)
+  wait(2200ms)
+  tab.key_down("left")
+  expect becomes_true(2s, () => tab.is_visible("1 of 1 turn linked"))
 }
