@@ -55,10 +55,6 @@ async function wait(frames) {
     for (let i = 0; i < frames; i++) await frame()
 }
 
-async function waitFor(selector) {
-    while (!find(selector)) await frame()
-}
-
 // Never steers. It returns the faults on any frame of a wait, and the number of put-backs.
 async function watchPutBacks() {
     let found = [], putBacks = 0, wasWaiting = false

@@ -22,6 +22,10 @@ async function frame() {
     await scheduler.yield()
 }
 
+async function waitFor(selector) {
+    while (!find(selector)) await frame()
+}
+
 async function drive(until, idleFrames = 0) {
     let held = null, furthest = 0, lap = null
     for (let i = 0; i < idleFrames; i++) await frame()
