@@ -19,6 +19,10 @@
   --font-heading: "Iowan Old Style", "Palatino Linotype", Palatino, Georgia, "Liberation Serif", serif;
   --panel-width: min(29rem, 50vw);
   --panel-height: min(29rem, 66dvh);
+  --corner-inset: 12px;
+  --corner-button: 44px;
+  --corner-gap: 8px;
+  --corner-step: calc(var(--corner-button) + var(--corner-gap));
   --font-size: 15px;
   color-scheme: dark;
 }
@@ -51,7 +55,6 @@ main.dusk { transition: background 4s; }
 }
 
 .panel > *, .panel h1 { margin: 0; }
-.panel .primary, .pause .primary { min-height: 46px; font-size: 1.05rem; font-weight: 700; }
 .stage.beside-panel { left: var(--panel-width); }
 
 @media (orientation: portrait) {
@@ -59,32 +62,13 @@ main.dusk { transition: background 4s; }
   .stage.beside-panel { left: 0; bottom: var(--panel-height); }
 }
 
-.corner-buttons { position: absolute; top: 12px; right: 12px; display: flex; flex-direction: column-reverse; gap: 8px; }
-.corner-buttons button { width: 44px; height: 44px; border: 0; border-radius: 14px; background: var(--glass); color: var(--paper); }
+/* Whatever keeps clear of these goes by the --corner sizes. A step is one button and its gap. */
+.corner-buttons { position: absolute; top: var(--corner-inset); right: var(--corner-inset); display: flex; flex-direction: column-reverse; gap: var(--corner-gap); }
+.corner-buttons button { width: var(--corner-button); height: var(--corner-button); border: 0; border-radius: 14px; background: var(--glass); color: var(--paper); }
 
+/* The panels and the pause have the same buttons. */
+.panel .primary, .pause .primary { min-height: 46px; font-size: 1.05rem; font-weight: 700; }
 .panel button:not(.primary), .pause button:not(.primary, .icon) { background: rgb(190 255 235 / 0.1); }
 .panel button:not(.primary):hover, .pause button:not(.primary, .icon):hover { background: rgb(190 255 235 / 0.18); }
-
-.pause { width: 20rem; border-color: rgb(255 255 255 / 0.15); background: #0a2223; color: var(--paper); text-align: center; }
-.pause[open] { display: grid; gap: 12px; }
-.pause > * { margin: 0; }
-.pause h2 { font: 700 1.8rem var(--font-heading); }
-.pause p { color: var(--dim); }
-
-/* Mute stays under Pause's empty place. It would move with a dialog that slid in, so this one fades. */
-.pause { animation: appear 0.15s; }
-.pause .corner-buttons { position: fixed; top: 64px; }
-
-/* A browser that takes a thumb's move for a scroll keeps the other fingers from the page. The menu
-   needs to scroll only in a window that's too low for it. */
-@media (min-height: 20rem) {
-  .pause, .pause::backdrop { touch-action: none; }
-}
-
-/* The question is tall, to hold its answers well above the places of the menu's buttons. */
-.pause:has(.answers) { grid-template-rows: auto auto 1fr; align-items: center; min-height: 280px; }
-.pause:has(.answers) h2 { margin-bottom: 4px; font-size: 1.5rem; }
-.answers { display: grid; grid-template-columns: 1fr 1fr; gap: 16px; }
-.answers button { height: auto; }
 
 @keyframes appear { from { opacity: 0; } }

@@ -2,7 +2,7 @@
 
 /* The gauges have the first cell, in a row as tall as the corner's buttons. A banner that would hide
    the car from the foot of the window goes under or beside them, however they grow. */
-.overlay { inset: 0; display: grid; grid-template: minmax(96px, auto) 1fr / auto 1fr; align-items: start; gap: 8px; padding: 12px; }
+.overlay { inset: 0; display: grid; grid-template: minmax(calc(var(--corner-step) + var(--corner-button)), auto) 1fr / auto 1fr; align-items: start; gap: 8px; padding: var(--corner-inset); }
 
 .dashboard {
   display: flex;
@@ -88,7 +88,7 @@
 
 /* On a phone that's held sideways, a banner in the middle would hide the car. */
 @media (max-height: 500px) and (orientation: landscape) {
-  .banner:not(:has(.formula)) { position: static; grid-area: 1 / 2 / -1; margin-right: 52px; }
+  .banner:not(:has(.formula)) { position: static; grid-area: 1 / 2 / -1; margin-right: var(--corner-step); }
   .banner > div { padding: 8px 14px; }
   .banner h2 { font-size: 1.2rem; }
   .pace-notes { bottom: 10px; }
