@@ -1,19 +1,19 @@
 // What's shown over the track during a run.
 import icons { Icon }
+import ./banner { Banner }
 import ./game { Game }
 import ./gap { Gap }
 import ./ghost { Ghost }
 import ./lap { Lap }
 import ./turns { Turn }
-import ./wording { clock, letter, turn_count }
+import ./wording { clock }
 
 const notes_shown = 7
-const letters_shown = 7
 
 pub view Dashboard(game: Game, rival: Ghost?) {
   <div class="overlay">
     <Gauges game={game} rival={rival}/>
-    <div class="banner" role="status"><Banner game={game} rival={rival}/></div>
+    <Banner game={game} rival={rival}/>
   </div>
   if game.phase is :ready | :driving { <PaceNotes lap={game.lap}/> }
 }
@@ -43,62 +43,6 @@ view Gauges(game: Game, rival: Ghost?) {
       </div>
     }
   </header>
-}
-
-view Banner(game: Game, rival: Ghost?) {
-  turns = game.lap.track.turns
-
-  match game.phase {
-    :ready => <div>
-      <h2>
-        "{if game.is_last_lap() { "Last lap" } else { "Get ready" }}: {turn_count(turns.size)}"
-      </h2>
-      <p>{advice(game.lap_number())}</p>
-    </div>
-    :driving => if game.lap.restart_wait > 0.0 {
-      <div class="put-back"><h2>"Back on the paper"</h2></div>
-    }
-    :finished => <div>
-      <h2>"Lap {game.lap_number()} in {clock(game.lap.seconds)}"</h2>
-      <p class="lap-figures">
-        <span>"{game.lap.links} of {turn_count(turns.size)} linked"</span>
-        if rival is some(ghost) and game.results.last() is some(row) {
-          <span><Gap seconds={ghost.lap_gap(row)}/>" to best"</span>
-        }
-      </p>
-    </div>
-    :unfolding => <div><Formula turns={turns}/></div>
-    :revealing | :over => {}
-  }
-}
-
-table advice(lap: Int) -> Str {
-  1    => "Hold left all the way round a blue corner."
-  2    => "Blue is left, and red is right."
-  3    => "Flick from one drift into the next to gain speed."
-  4    => "The colored marks are your last lap, backward."
-  5    => "Change sides just before each checkpoint."
-  else => "Stay on the paper to keep your chain."
-}
-
-// The turns on each side of the new one, which show the mirror that the track is made by.
-view Formula(turns: List<Turn>) {
-  middle = turns.size / 2
-  reach = min(middle, letters_shown)
-  more = if reach < middle { "…" } else { "" }
-
-  <dl class="formula">
-    <div><dt>"old track"</dt><dd>{more}<Letters turns={turns[middle - reach..middle]}/></dd></div>
-    <div><dt>"new turn"</dt><dd><Letters turns={turns[middle..middle + 1]}/></dd></div>
-    <div>
-      <dt>"backward, mirrored"</dt>
-      <dd><Letters turns={turns[middle + 1..middle + 1 + reach]}/>{more}</dd>
-    </div>
-  </dl>
-}
-
-view Letters(turns: [Turn]) {
-  for i, turn in turns key i { <span class={turn.name}>{letter(turn)}</span> }
 }
 
 // The stretch that's being driven and the next few, as a co-driver would call them.
