@@ -18,7 +18,7 @@ table Kind  | class: Literal {
 fn kind_in(game: Game) -> Kind? {
   match game.phase {
     :ready => :get_ready
-    :driving if game.lap.restart_wait > 0.0 => :put_back
+    :driving if game.lap.is_standing() => :put_back
     :finished => :lap_time
     :unfolding => :unfolding
     :driving | :revealing | :over => none

@@ -42,7 +42,7 @@ test "however it's driven, a car that's put back stands within a quarter of the 
   while not game.is_ending() and not plan.is_over() {
     plan.play(edit game, 1.0 / 30.0)
     focus = followed(focus, game, 1.0 / 30.0)
-    if game.lap.restart_wait > 0.0 {
+    if game.lap.is_standing() {
       now = shot(game, focus)
       expect (game.car().position - now.center).length() <= 0.251 * min(now.size.x, now.size.y)
     }

@@ -217,9 +217,13 @@ pub fn Game.step(edit self, steering: Turn?, seconds: F64) {
   match @phase {
     :ready if is_time_up => next = :driving
     :driving => {
-      wait = @lap.restart_wait
+      was_standing = @lap.is_standing()
       @lap.step(steering, seconds)
-      @recordings[@recordings.size - 1].follow(@lap, @lap.restart_wait > wait)
+
+      // Only a put-back makes the car stand. The recording has to know, or the ghost would glide
+      // across the jump.
+      was_put_back = @lap.is_standing() and not was_standing
+      @recordings[@recordings.size - 1].follow(@lap, was_put_back)
       if @lap.is_finished() {
         @results.push(result_of(@lap))
         next = if @lap.track.folds == @breed.laps { :revealing } else { :finished }

@@ -112,9 +112,10 @@ test "the car that's seen never jumps, unless it's put back or a lap begins" (sl
   short_slips = slips.map(slip => Slip(slip.steering, slip.frames / 8))
   var game = Game(:hatchling), plan = Plan(short_slips, good_frames: 30).repeated(6000)
   while game.phase != :over {
-    (before, lap) = (game.car(), game.lap_number())
+    (before, lap, was_standing) = (game.car(), game.lap_number(), game.lap.is_standing())
     plan.play(edit game, frame)
-    if game.lap_number() != lap or game.lap.restart_wait > 0.85 { continue }
+    was_put_back = game.lap.is_standing() and not was_standing
+    if game.lap_number() != lap or was_put_back { continue }
 
     // No chain takes the car past 345 units a second, and no flick past 15 radians.
     expect (game.car().position - before.position).length() < 345.0 * frame

@@ -12,8 +12,8 @@ import ./vector { Vector }
 const paper_reach = F64(paper_width) / 2.0 + 4.0
 const lost_distance = 92.0
 
-// A lost car is put back on the center line, and waits there this many seconds.
-const restart_seconds = 0.9
+// A lost car is put back on the center line, and stands there this many seconds.
+const standing_seconds = 0.9
 
 // It's put at least this far short of its next checkpoint. That counts only when it's crossed from
 // behind, in whole units, so a car that stood right on the line could never pass it.
@@ -38,7 +38,8 @@ pub type Lap {
   // This counts the corners in a row that have been linked, up to now.
   pub readonly chain: Int = 0,
   pub readonly links: Int = 0,
-  pub readonly restart_wait: F64 = 0.0,
+  // The seconds that the car has still to stand, after being put back.
+  standing_left: F64 = 0.0,
   corner: CornerSoFar = CornerSoFar {},
   // Every move that the car has been driven. Only proofs read this, and the page doesn't keep it.
   pub readonly route: ProofOnly<List<Move>> = proof_only([]),
@@ -87,7 +88,7 @@ spec fn is_parked_near(car: Car, lost: Vector, stretch: Stretch) -> Bool {
 pub fn Lap.new(take track: Track) -> Lap {
   claim result.progress.passed == 0 and identical(result.track, track)
   claim result.route.is_empty() and identical(result.car, Car.parked_at(track.stretches[0].start))
-  claim result.seconds == 0.0 and result.restart_wait == 0.0 and result.trail.skids.is_empty()
+  claim result.seconds == 0.0 and result.standing_left == 0.0 and result.trail.skids.is_empty()
   claim result.chain == 0 and result.links == 0 and identical(result.corner, CornerSoFar {})
 
   Lap { car: Car.parked_at(track.stretches[0].start), progress: Progress(), track }
@@ -118,6 +119,9 @@ pub fn Lap.is_lost(self) -> Bool {
   stretch.distance_from(@car.position) > lost_distance or (@car.course - forward).cos() < -0.5
 }
 
+// Whether the car has been put back, and hasn't yet set off again.
+pub fn Lap.is_standing(self) -> Bool { @standing_left > 0.0 }
+
 // Each link adds to the speed, and adds less than the one before.
 pub fn top_speed(chain: Int) -> F64 { base_speed + chain_speed * F64(chain) / F64(chain + 14) }
 
@@ -141,9 +145,9 @@ pub fn Lap.point_ahead(self, distance: F64) -> Vector {
 // Plays a moment of the lap, which should be short enough for the car's move to count as straight.
 pub fn Lap.step(edit self, steering: Turn?, seconds: F64) {
   spec before = old @progress.passed
-  spec is_waiting = not old @is_finished() and old @restart_wait > 0.0
-  spec is_put_back = not old @is_finished() and not is_waiting and old @is_lost()
-  spec is_driven = not old @is_finished() and not is_waiting and not is_put_back
+  spec is_standing = not old @is_finished() and old @standing_left > 0.0
+  spec is_put_back = not old @is_finished() and not is_standing and old @is_lost()
+  spec is_driven = not old @is_finished() and not is_standing and not is_put_back
   spec from = Point.nearest(old @car.position)
 
   // The count goes up by one if the car is driven through its next checkpoint. Nothing else changes
@@ -158,15 +162,15 @@ pub fn Lap.step(edit self, steering: Turn?, seconds: F64) {
 
   // A lost car goes back onto its own stretch, whichever stretch it's nearest to.
   claim if is_put_back {
-    is_parked_near(@car, old @car.position, @track.stretches[before]) and @restart_wait == 0.9
+    is_parked_near(@car, old @car.position, @track.stretches[before]) and @standing_left == 0.9
   }
 
-  // It stands there until its wait has run down, and nothing else starts a wait.
-  claim if is_waiting {
-    identical(@car, old @car) and identical(@restart_wait, old @restart_wait - seconds)
+  // It stands there until that time has run down, and nothing else makes it stand.
+  claim if is_standing {
+    identical(@car, old @car) and identical(@standing_left, old @standing_left - seconds)
   }
 
-  claim if is_driven { identical(@restart_wait, old @restart_wait) }
+  claim if is_driven { identical(@standing_left, old @standing_left) }
 
   // The clock runs until the finish, whatever the car is doing, and then nothing changes.
   claim if old @is_finished() {
@@ -193,17 +197,22 @@ pub fn Lap.step(edit self, steering: Turn?, seconds: F64) {
 
   if @is_finished() { return }
   @seconds += seconds
-  if @restart_wait > 0.0 {
-    @restart_wait -= seconds
+  if @is_standing() {
+    @standing_left -= seconds
   } else if @is_lost() {
-    stretch = @stretch()
-    along = min(stretch.distance_along(@car.position), stretch.length() - least_run_up)
-    @car = Car { position: stretch.point_at(along), course: stretch.angle_at(along) }
-    @restart_wait = restart_seconds
-    @trail.lift()
+    @put_back()
   } else {
     @drive(steering, seconds)
   }
+}
+
+// Stands the car on its own stretch's center line, as near as it can be to where it was lost.
+fn Lap.put_back(edit self) {
+  stretch = @stretch()
+  along = min(stretch.distance_along(@car.position), stretch.length() - least_run_up)
+  @car = Car { position: stretch.point_at(along), course: stretch.angle_at(along) }
+  @standing_left = standing_seconds
+  @trail.lift()
 }
 
 // What one move of the car does to the links, the chain and the record of the corner that it's in.

@@ -137,7 +137,7 @@ fn expect_a_fair_put_back(edit lap: Lap) {
   last_allowed = line.count(point => (point - line[line.size - 1]).length() >= 1.0) - 1
 
   lap.step(none, tick)
-  expect lap.progress.passed == index and lap.restart_wait == 0.9 and lap.car.speed == 0.0
+  expect lap.progress.passed == index and lap.standing_left == 0.9 and lap.car.speed == 0.0
   expect lap.is_on_paper() and not lap.is_lost()
 
   // The line's points are up to 0.16 apart. If several are equally near, any of them will do.
@@ -249,7 +249,7 @@ test "a put-back in the middle of a drift on the paper ends that skid" {
   var lap = halfway_round_a_right()
   lap.car.course += 3.0
   lap.step(:right, tick)
-  expect lap.restart_wait > 0.0
+  expect lap.is_standing()
 
   marks = copy lap.trail.skids
   lap.trail.mark(:right, Print { position: lap.car.rear(), angle: 0.0, stretch: 3 })

@@ -73,7 +73,7 @@ test "the same keys again keep the ghost level with the car, and draw the same d
 fn best_with_a_put_back() -> (Game, F64, Vector, Vector) {
   var game = Game(:hatchling), lost = Vector {}
   while game.lap_number() < 4 or game.lap.progress.passed < 3 { game.autoplay(1.0 / 60.0) }
-  while game.lap.restart_wait <= 0.0 {
+  while not game.lap.is_standing() {
     lost = game.lap.car.position
     game.advance(none, 1.0 / 60.0)
   }

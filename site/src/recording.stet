@@ -39,7 +39,7 @@ pub fn Recording.new(lap: Lap) -> Recording {
 }
 
 // Takes account of one step of the lap. The last pose is always the car as it is now, and moves
-// along with it until it's far enough from the one before, or for the whole of a wait.
+// along with it until it's far enough from the one before, or for as long as it stands.
 pub fn Recording.follow(edit self, lap: Lap, was_put_back: Bool) {
   if lap.progress.passed > @splits.size { @splits.push(lap.seconds) }
   if lap.seconds > longest_seconds { return }
@@ -49,7 +49,7 @@ pub fn Recording.follow(edit self, lap: Lap, was_put_back: Bool) {
   if was_put_back {
     // The jump takes no time, so there's no moment at which the car is partway.
     @poses.extend([Pose { ..now, ms: last_ms }, now])
-  } else if lap.restart_wait <= 0.0 and last_ms - @poses[last - 1].ms >= pose_spacing_ms {
+  } else if not lap.is_standing() and last_ms - @poses[last - 1].ms >= pose_spacing_ms {
     @poses.push(now)
   } else {
     @poses[last] = now

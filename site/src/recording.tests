@@ -2,14 +2,14 @@ import ./game { Game, Phase }
 import ./slips { Plan, Slip }
 
 // The car after one step of a lap, as noted by a test.
-data Seen { seconds: F64, place: Place, passed: Int, is_waiting: Bool }
+data Seen { seconds: F64, place: Place, passed: Int, is_standing: Bool }
 
 fn seen_in(lap: Lap) -> Seen {
   Seen {
     seconds: lap.seconds,
     place: Place { position: lap.car.position, nose: lap.car.nose() },
     passed: lap.progress.passed,
-    is_waiting: lap.restart_wait > 0.0,
+    is_standing: lap.is_standing(),
   }
 }
 
@@ -63,7 +63,7 @@ pub fn as_recorded(position: Vector) -> Vector {
 
 test "a car that was put back jumps and waits, and at no moment is partway" {
   (recording, steps) = driven(3, 1.0 / each(120.0, 144.0), [Slip(none, 255)])
-  jump = steps.find_where(step => step.is_waiting) else panic("it wasn't put back")
+  jump = steps.find_where(step => step.is_standing) else panic("it wasn't put back")
   (lost, parked) = (steps[jump - 1], steps[jump])
   expect (lost.place.position - parked.place.position).length() > 90.0
 

@@ -32,7 +32,7 @@ pub view Scene(game: Game, shot: Shot, ghost: Place? = none) {
     // The ghost goes under the car, and so never hides it.
     if ghost is some(place) { <GhostCar place={place}/> }
     if game.phase != :unfolding {
-      <Racer car={game.car()} is_waiting={game.lap.restart_wait > 0.0}/>
+      <Racer car={game.car()} is_standing={game.lap.is_standing()}/>
     }
   </svg>
 }

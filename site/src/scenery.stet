@@ -95,11 +95,11 @@ pub view GhostCar(place: Place) {
   </g>
 }
 
-pub view Racer(car: Car, is_waiting: Bool = false) {
+pub view Racer(car: Car, is_standing: Bool = false) {
   // The front wheels point out of the slide, as a drifter's do.
   wheel_angle = (-32.0 * car.slide).to_fixed(0)
 
-  <g class="car" class.waiting={is_waiting} transform={placed(car.position, car.nose())}>
+  <g class="car" class.waiting={is_standing} transform={placed(car.position, car.nose())}>
     <rect class="car-shadow" x="-16" y="-10.5" width="33" height="21" rx="7"/>
     for y in [-8, 8] {
       <rect class="tire" x="-13" y={y - 2} width="8" height="4" rx="1.5"/>
