@@ -28,16 +28,16 @@ claim never uses play.leave except [Question, Finale]
 view Page() {
   <main
     class="dark"
-    class.night={play.run.is_ending()}
-    class.dusk={play.run.phase == :revealing}
+    class.night={play.run.game.is_ending()}
+    class.dusk={play.run.game.phase == :revealing}
     on.keydown={keys.press(event)}
     on.keyup={controls.release_key(event)}
   >
     if play.mode == :title {
-      <div class="stage beside-panel"><Scene game={play.run} shot={play.shot}/></div>
+      <div class="stage beside-panel"><Scene game={play.run.game} shot={play.shot}/></div>
       <Title/>
     } else {
-      <Run/>
+      <RunScreen/>
     }
     match play.mode {
       :paused => <PauseMenu/>
@@ -47,17 +47,18 @@ view Page() {
   </main>
 }
 
-view Run() {
-  phase = play.run.phase
+view RunScreen() {
+  game = play.run.game
+  phase = game.phase
 
   // As the camera pulls back, it also makes room for the results.
-  <div class="stage" class.beside-panel={play.run.is_ending()} class.sliding={phase == :revealing}>
-    <Scene game={play.run} shot={play.shot} ghost={play.rival?.place_in(play.run)}/>
+  <div class="stage" class.beside-panel={game.is_ending()} class.sliding={phase == :revealing}>
+    <Scene game={game} shot={play.shot} ghost_place={play.run.ghost?.place_in(game)}/>
   </div>
   if phase == :over {
-    <Finale game={play.run} rival={play.rival} shot={play.shot}/>
+    <Finale run={play.run} shot={play.shot}/>
   } else if phase != :revealing {
     if play.can_pause { <Pads/> }
-    <Dashboard game={play.run} rival={play.rival}/>
+    <Dashboard game={game} ghost={play.run.ghost}/>
   }
 }

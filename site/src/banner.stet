@@ -26,7 +26,7 @@ fn kind_in(game: Game) -> Kind? {
 }
 
 // The outer element stays when there's nothing to say, so that a screen reader hears each message.
-pub view Banner(game: Game, rival: Ghost?) {
+pub view Banner(game: Game, ghost: Ghost?) {
   kind = kind_in(game)
   turns = game.lap.track.turns
 
@@ -42,8 +42,8 @@ pub view Banner(game: Game, rival: Ghost?) {
         <h2>"Lap {game.lap_number()} in {clock(game.lap.seconds)}"</h2>
         <p class="lap-figures">
           <span>"{game.lap.links} of {turn_count(turns.size)} linked"</span>
-          if rival is some(ghost) and game.results.last() is some(row) {
-            <span><Gap seconds={ghost.lap_gap(row)}/>" to best"</span>
+          if ghost is some(raced) and game.results.last() is some(row) {
+            <span><Gap seconds={raced.lap_gap(row)}/>" to best"</span>
           }
         </p>
       </div>

@@ -10,18 +10,18 @@ import ./wording { clock }
 
 const notes_shown = 7
 
-pub view Dashboard(game: Game, rival: Ghost?) {
+pub view Dashboard(game: Game, ghost: Ghost?) {
   <div class="overlay">
-    <Gauges game={game} rival={rival}/>
-    <Banner game={game} rival={rival}/>
+    <Gauges game={game} ghost={ghost}/>
+    <Banner game={game} ghost={ghost}/>
   </div>
   if game.phase is :ready | :driving { <PaceNotes lap={game.lap}/> }
 }
 
-view Gauges(game: Game, rival: Ghost?) {
+view Gauges(game: Game, ghost: Ghost?) {
   lap = game.lap
 
-  <header class="dashboard" class.racing={rival is not none}>
+  <header class="dashboard" class.racing={ghost is not none}>
     <div class="gauge lap">
       <h1>"Lap {game.lap_number()} " <small>"of {game.breed.laps}"</small></h1>
       <progress
@@ -37,9 +37,9 @@ view Gauges(game: Game, rival: Ghost?) {
     <div class="gauge chain" class.linked={lap.chain > 0}>
       <strong key={lap.chain}>"×{lap.chain}"</strong><p>"chain"</p>
     </div>
-    if rival is some(ghost) {
+    if ghost is some(raced) {
       <div class="gauge to-best">
-        <strong><Gap seconds={ghost.gap_in(game)}/></strong><p>"to best"</p>
+        <strong><Gap seconds={raced.gap_in(game)}/></strong><p>"to best"</p>
       </div>
     }
   </header>

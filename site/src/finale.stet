@@ -11,13 +11,14 @@ import ./ghost { Ghost }
 import ./keepsake
 import ./play
 import ./portrait
-import ./records
+import ./run { Run }
 import ./scene { Scene }
 import ./wording { clock, verdict }
 
-pub view Finale(game: Game, rival: Ghost?, shot: Shot) {
+pub view Finale(run: Run, shot: Shot) {
   var is_looking_closer = false
 
+  game = run.game
   turns = game.results.sum(lap => lap.turns)
   links = game.results.sum(lap => lap.links)
 
@@ -25,7 +26,7 @@ pub view Finale(game: Game, rival: Ghost?, shot: Shot) {
     <h1>"Your {game.breed.name}, drawn in skids"</h1>
     <dl class="totals">
       <div>
-        <dt>{verdict(game.seconds(), records.time_to_beat)}</dt><dd>{clock(game.seconds())}</dd>
+        <dt>{verdict(game.seconds(), run.time_to_beat)}</dt><dd>{clock(game.seconds())}</dd>
       </div>
       <div>
         <dt>"turns linked"</dt>
@@ -40,7 +41,7 @@ pub view Finale(game: Game, rival: Ghost?, shot: Shot) {
       <button on.click={save(game)}><Icon name={icons.download}/>"Save"</button>
       <button on.click={play.leave()}><Icon name={icons.house}/>"Menu"</button>
     </div>
-    <LapTable results={game.results} rival={rival}/>
+    <LapTable results={game.results} ghost={run.ghost}/>
   </section>
   if @is_looking_closer {
     <dialog.Dialog class="close-up" aria-label="Your dragon" on.close={@is_looking_closer = false}>
@@ -60,14 +61,14 @@ fn save(game: Game) {
   Files.download(File([keepsake.picture(game)], keepsake.file_name(game), type: "image/svg+xml"))
 }
 
-view LapTable(results: List<LapResult>, rival: Ghost?) {
+view LapTable(results: List<LapResult>, ghost: Ghost?) {
   live columns = [
     data_table.column("lap", "Lap", sortable: false),
     data_table.column("turns", "Turns", sortable: false),
     data_table.column("links", "Linked", sortable: false),
     data_table.column("seconds", "Time", sortable: false),
     data_table.column("gap", "To best", sortable: false, numeric: true, has_data: false),
-  ].filter(column => column.field != "gap" or rival is not none)
+  ].filter(column => column.field != "gap" or ghost is not none)
   live table = data_table.table(results, row => "{row.lap}", @columns)
 
   <data_table.Table table={@table} label="Laps" class="laps" cards={false}>
@@ -77,7 +78,7 @@ view LapTable(results: List<LapResult>, rival: Ghost?) {
           "{row.lap}"
         </span>
         "seconds" => "{clock(row.seconds)}"
-        "gap" => if rival is some(ghost) { <Gap seconds={ghost.lap_gap(row)}/> }
+        "gap" => if ghost is some(raced) { <Gap seconds={raced.lap_gap(row)}/> }
         else => "{@table.cell_text(row, field)}"
       }
     }

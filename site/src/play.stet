@@ -3,8 +3,8 @@ import router
 import ./camera
 import ./controls
 import ./game { Breed, Game }
-import ./ghost { Ghost }
 import ./records
+import ./run { Run }
 import ./sound
 import ./vector { Vector }
 
@@ -13,28 +13,30 @@ import ./vector { Vector }
 pub type Mode = title | playing | paused | asking | resuming
 
 pub var mode = Mode.title
-pub var run = Game.demo()
+pub var run = Run { game: Game.demo() }
 var focus = Vector {}
 
-// The best run as it stood when this one started. The game itself knows nothing of it.
-pub var rival: Ghost? = none
+pub live shot = if @mode == :title {
+  camera.wide_shot(@run.game)
+} else {
+  camera.shot(@run.game, @focus)
+}
 
-pub live shot = if @mode == :title { camera.wide_shot(@run) } else { camera.shot(@run, @focus) }
-pub live can_pause = @mode is :playing | :resuming and not @run.is_ending()
+pub live can_pause = @mode is :playing | :resuming and not @run.game.is_ending()
 
 pub fn start(breed: Breed) {
-  claim @mode == :playing and identical(@run, Game(breed))
+  claim @mode == :playing and identical(@run.game, Game(breed))
 
   sound.prepare()
-  @rival = records.best_ghost(breed)
-  @run = Game(breed)
-  @focus = camera.followed(@focus, @run, 0.0)
+  @run = Run { game: Game(breed), ghost: records.best_ghost(breed) }
+  @focus = camera.followed(@focus, @run.game, 0.0)
   @mode = :playing
   controls.release_pointers()
 }
 
 pub fn pause() {
-  claim @mode == if old @mode is :title | :asking or @run.is_ending() { old @mode } else { :paused }
+  claim @mode
+    == if old @mode is :title | :asking or @run.game.is_ending() { old @mode } else { :paused }
   claim identical(@run, old @run)
 
   if not @can_pause { return }
@@ -70,28 +72,26 @@ pub fn go_back() {
 
 pub fn leave() {
   // A run that's under way is given up only from the question, whichever button calls this.
-  claim if old @mode == :asking or old @run.phase == :over {
+  claim if old @mode == :asking or old @run.game.phase == :over {
     @mode == :title
   } else {
     @mode == old @mode and identical(@run, old @run)
   }
 
-  if @mode != :asking and @run.phase != :over { return }
-  @run = Game.demo()
-  @rival = none
+  if @mode != :asking and @run.game.phase != :over { return }
+  @run = Run { game: Game.demo() }
   @mode = :title
 }
 
 // That run is over, so no frame of it is played and no time is entered.
 pub fn show_last_dragon() {
   claim if records.last_dragon is some(dragon) {
-    @mode == :playing and identical(@run, dragon) and identical(@rival, records.last_rival)
+    @mode == :playing and identical(@run, dragon)
   } else {
     @mode == old @mode and identical(@run, old @run)
   }
 
   @run = records.last_dragon else return
-  @rival = records.last_rival
   @mode = :playing
 }
 
@@ -103,7 +103,7 @@ task finish_resuming {
 }
 
 task ask_before_leaving {
-  run while @mode != :title and @run.phase != :over
+  run while @mode != :title and @run.game.phase != :over
 
   await router.ask_before_leaving("Leave this run?")
 }
@@ -119,7 +119,7 @@ task pause_on_blur {
 }
 
 task play_frames {
-  run while @mode == :playing and @run.phase != :over
+  run while @mode == :playing and @run.game.phase != :over
 
   on_exit(() => sound.hush())
   var last_frame = await Window.next_frame()
@@ -127,16 +127,18 @@ task play_frames {
 }
 
 fn play_frame(seconds: F64) {
-  (links, laps_done) = (@run.lap.links, @run.results.size)
-  @run.advance(controls.steering, seconds)
-  @focus = camera.followed(@focus, @run, seconds)
-  if @run.phase == :over { records.keep_dragon(@run, @rival) }
+  (links, laps_done) = (@run.game.lap.links, @run.game.results.size)
+  @run.game.advance(controls.steering, seconds)
+  @focus = camera.followed(@focus, @run.game, seconds)
+  if @run.game.phase == :over { records.keep_dragon(@run) }
 
-  sound.follow(@run)
-  if @run.lap.links > links { sound.play_link(@run) }
-  if @run.results.size > laps_done {
+  sound.follow(@run.game)
+  if @run.game.lap.links > links { sound.play_link(@run.game) }
+  if @run.game.results.size > laps_done {
     sound.play_finish()
-    if @run.is_ending() { records.enter(@run) }
+
+    // The time is entered at once, so that leaving the page during the pull-back doesn't lose it.
+    if @run.game.is_ending() { @run.time_to_beat = records.enter(@run.game) }
   }
 }
 
@@ -147,10 +149,10 @@ task play_demo {
   var last_frame = await Window.next_frame()
   loop {
     seconds = await seconds_to_next_frame(edit last_frame)
-    @run.autoplay(seconds)
-    if @run.phase == :over {
+    @run.game.autoplay(seconds)
+    if @run.game.phase == :over {
       await sleep(5s)
-      @run = Game.demo()
+      @run = Run { game: Game.demo() }
     }
   }
 }

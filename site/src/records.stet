@@ -4,6 +4,7 @@ import json { Json }
 import storage
 import ./game { Breed, Game }
 import ./ghost { Ghost }
+import ./run { Run }
 
 // The seconds are keyed by the breed's name.
 data Records { best_seconds: Map<Text, F64> = Map() }
@@ -11,12 +12,8 @@ Records is Json
 
 live records = storage.slot("dragon-records", Records {})
 
-// The best time as it stood before the latest run ended.
-pub var time_to_beat: F64? = none
-
-// That run, as it stood when its results came up, and the ghost that it raced.
-pub var last_dragon: Game? = none
-pub var last_rival: Ghost? = none
+// The latest run to finish, as it stood when its results came up.
+pub var last_dragon: Run? = none
 
 pub fn best(breed: Breed) -> F64? { @records.value.best_seconds.get(breed.name) }
 
@@ -33,23 +30,31 @@ pub fn best_ghost(breed: Breed) -> Ghost? {
   Ghost.from_text(try Storage.get(:local, ghost_key(breed)), breed, try best(breed))
 }
 
-pub fn enter(game: Game) {
+// A tie isn't a new best.
+fn beats(seconds: F64, time_to_beat: F64?) -> Bool {
+  if time_to_beat is some(time) { seconds < time } else { true }
+}
+
+// Keeps a finished game's time and ghost if it's a new best, and returns the time to beat.
+pub fn enter(game: Game) -> F64? {
   proved require game.is_ending()
 
   (breed, seconds) = (game.breed, game.seconds())
   @records.read_again()
-  earlier = best(breed)
-  is_best = if earlier is some(time) { seconds < time } else { true }
-  @time_to_beat = earlier
+  time_to_beat = best(breed)
+  is_best = beats(seconds, time_to_beat)
 
   // The beaten ghost goes first, which makes room for the time. The new one has what room is left.
   if is_best { _ = Storage.set(:local, ghost_key(breed), none) }
+
+  // `change` reads the times afresh, and runs again if another tab saves meanwhile. So it can't go
+  // by `is_best`, or it might write over a faster time that has only just arrived.
   @records.change(it => {
-    fastest = min(seconds, it.best_seconds.get(breed.name) else seconds)
-    it.best_seconds[breed.name] = fastest
+    if beats(seconds, it.best_seconds.get(breed.name)) { it.best_seconds[breed.name] = seconds }
   })
 
-  if is_best { keep_ghost(game, earlier) }
+  if is_best { keep_ghost(game, time_to_beat) }
+  time_to_beat
 }
 
 // A ghost that the browser has no room for is left out, and its time stands alone.
@@ -60,10 +65,9 @@ fn keep_ghost(game: Game, beaten: F64?) {
   _ = Storage.set(:local, ghost_key(game.breed), ghost.text_for(game))
 }
 
-pub fn keep_dragon(game: Game, rival: Ghost?) {
-  proved require game.phase == :over
-  claim identical(@last_dragon, some(game)) and identical(@last_rival, rival)
+pub fn keep_dragon(run: Run) {
+  proved require run.game.phase == :over
+  claim identical(@last_dragon, some(run))
 
-  @last_dragon = game
-  @last_rival = rival
+  @last_dragon = run
 }

@@ -10,7 +10,7 @@ import ./skids { Skid }
 import ./stretch { Stretch, paper_width }
 import ./wording { turn_count }
 
-pub view Scene(game: Game, shot: Shot, ghost: Place? = none) {
+pub view Scene(game: Game, shot: Shot, ghost_place: Place? = none) {
   live turns = game.lap.track.turns.size
 
   // At the end the table fades away, and the skids light up.
@@ -30,7 +30,7 @@ pub view Scene(game: Game, shot: Shot, ghost: Place? = none) {
       <g opacity={revealed}><Portrait lap={game.lap}/></g>
     }
     // The ghost goes under the car, and so never hides it.
-    if ghost is some(place) { <GhostCar place={place}/> }
+    if ghost_place is some(place) { <GhostCar place={place}/> }
     if game.phase != :unfolding {
       <Racer car={game.car()} is_standing={game.lap.is_standing()}/>
     }
