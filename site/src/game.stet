@@ -28,6 +28,11 @@ pub table Phase | seconds: F64? {
 // A lap is played in steps no longer than this, so it goes the same at any frame rate.
 const longest_step = 1.0 / 120.0
 
+// The title screen opens on a track that's large enough to look like a dragon, and a few seconds
+// from its finish.
+const demo_lap = 6
+const demo_checkpoints_left = 7
+
 pub data LapResult { key lap: Int, turns: Int, links: Int, seconds: F64 }
 pub LapResult is fields.Fields
 
@@ -260,6 +265,10 @@ pub fn Game.autoplay(edit self, seconds: F64) { @advance(@lap.stretch().turn, se
 // A run that has played itself to just before a finish, so that its track is about to unfold.
 pub fn Game.demo() -> Game {
   var game = Game(:dragon)
-  while game.lap_number() < 6 or game.lap.progress.passed < 58 { game.autoplay(0.025) }
+  while game.lap_number() < demo_lap
+      or game.lap.track.stretches.size - game.lap.progress.passed > demo_checkpoints_left {
+    game.autoplay(0.025)
+  }
+
   game
 }

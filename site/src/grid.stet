@@ -38,8 +38,3 @@ pub fn Point.vector(self) -> Vector { Vector { x: F64(@x), y: F64(@y) } }
 pub fn Point.moved(self, heading: Heading, distance: Int) -> Point {
   Point { x: @x + heading.dx * distance, y: @y + heading.dy * distance }
 }
-
-// Where this point lands when the paper opens at `hinge`, which is a quarter turn clockwise.
-pub fn Point.swung_round(self, hinge: Point) -> Point {
-  Point { x: hinge.x - (@y - hinge.y), y: hinge.y + (@x - hinge.x) }
-}

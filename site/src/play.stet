@@ -47,11 +47,9 @@ pub fn pause() {
 }
 
 pub fn resume() {
+  // Only a pause is resumed, so the title screen's run is never handed to the player.
   claim @mode == if old @mode == :paused { :resuming } else { old @mode }
   claim identical(@run, old @run)
-
-  // The title screen's run, which the game drove, is never handed to the player.
-  claim if old @mode == :title { @mode == :title }
 
   if @mode == :paused { @mode = :resuming }
 }

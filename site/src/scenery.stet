@@ -58,9 +58,13 @@ view Mark(skid: Skid) {
 // A puff rises from each new print, and fades by itself.
 pub view Smoke(trail: Trail) {
   for (number, print) in trail.newest(18).reversed() key number {
-    <circle class="puff" cx={print.position.x} cy={print.position.y} r={9 + number * 7 % 5}/>
+    <circle class="puff" cx={print.position.x} cy={print.position.y} r={puff_radius(number)}/>
   }
 }
+
+// Stepping by 7 through the five sizes gives 9, 11, 13, 10 and 12. That looks uneven, as smoke
+// does, and unlike a random size it stays the same from frame to frame.
+fn puff_radius(number: Int) -> Int { 9 + number * 7 % 5 }
 
 fn placed_at(checkpoint: Checkpoint) -> Text {
   placed(checkpoint.center.vector(), checkpoint.heading.vector().angle())

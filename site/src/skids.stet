@@ -9,6 +9,10 @@ const print_spacing = 9.0
 
 const half_axle = 8.0
 
+// Each skid has this many numbers for its prints. The track never turns one way more than three
+// times running, which is under a hundred prints, so no two prints share a number.
+const numbers_per_skid = 1000
+
 // Where the middle of the rear axle was, which way the car pointed, and the index of the stretch
 // that it was driving.
 pub data Print { position: Vector, angle: F64, stretch: Int }
@@ -51,12 +55,12 @@ pub fn Trail.mark(edit self, side: Turn, print: Print) {
   if skid.side != side { @skids.push(Skid { side, prints: [print] }) }
 }
 
-// The last few prints that were made, each with a number that it keeps.
+// The last few prints that were made, each with a number that it keeps as more are made.
 pub fn Trail.newest(self, count: Size) -> List<(Int, Print)> {
   var found = List<(Int, Print)>()
   for skid_index in reverse max(@skids.size - 2, 0)..@skids.size {
     for i, print in reverse @skids[skid_index].prints {
-      if found.size < count { found.push((skid_index * 1000 + i, print)) }
+      if found.size < count { found.push((skid_index * numbers_per_skid + i, print)) }
     }
   }
 

@@ -19,6 +19,11 @@ test "each stretch's center line runs from the last checkpoint to the next" {
   }
 }
 
+// Where a point lands when the paper opens at `hinge`, which is a quarter turn clockwise.
+fn swung_round(point: Point, hinge: Point) -> Point {
+  Point { x: hinge.x - (point.y - hinge.y), y: hinge.y + (point.x - hinge.x) }
+}
+
 test "the new half is the old half, swung round its tip and driven backward" {
   for folds in 0..most_folds {
     old_track = Track(folds)
@@ -28,8 +33,8 @@ test "the new half is the old half, swung round its tip and driven backward" {
       expect stretches[i] == original
 
       twin = stretches[stretches.size - 1 - i]
-      expect twin.start.center == original.end.center.swung_round(old_track.tip())
-      expect twin.end.center == original.start.center.swung_round(old_track.tip())
+      expect twin.start.center == swung_round(original.end.center, old_track.tip())
+      expect twin.end.center == swung_round(original.start.center, old_track.tip())
     }
   }
 }
