@@ -1,175 +1,176 @@
 # Drifting the Dragon Curve
 
-Drift a tiny car along a folded strip of paper. After each lap the track unfolds a copy of itself,
-backward and mirrored, and carries your tire marks along as a guide. The last lap pulls back to show
-the whole dragon curve, drawn in your skids.
+This is a driving game for the browser, in which you draw a fractal with your tires. Fold a strip of paper in half
+again and again, open each crease to a right angle, and you get the dragon curve. You drift a tiny car along that
+strip. After each lap it unfolds a copy of itself, backward and mirrored, so the track doubles. At the end the camera
+pulls back to show the whole dragon, drawn in your skids. Then you can race your best time.
 
-It's a page of HTML and SVG, written in Stet. Stet's pages are experimental, and this one has been
-tried only in Chromium.
+## Drive your first lap
 
-    stet run --watch    # serves it at http://127.0.0.1:8080
+You need Stet and Node 22.15 or later. Run this in the project's folder:
+
+    stet run --watch
+
+1. Open http://127.0.0.1:8080, choose **Hatchling**, and press **Start driving**.
+2. Hold **←**, and keep it down. The car sets off by itself and slides round the blue corner.
+3. Let go at the finish. The page says "Lap 1 in 0:02.1" and "1 of 1 turn linked", and the track unfolds.
+4. Lap 2 goes left, left and right. Hold **←** through the two blue corners, and change to **→** for the red one.
+
+That's all there is to a corner: blue is left, and red is right. The car has no pedals, and a drift tightens or opens
+by itself to hold the line, so your job is the timing. You can also steer with **A** and **D**, or by holding either
+half of the screen. **P** or **Esc** pauses and resumes, and **M** mutes.
+
+A *run* is a series of laps from the same start line, and lap *n* has 2ⁿ − 1 turns. You choose its size.
+
+| Size | Laps | Turns in the last lap | Takes about |
+|-|-|-|-|
+| Hatchling | 6 | 63 | 2 minutes |
+| Dragon | 8 | 255 | 6 minutes |
+| Elder | 10 | 1,023 | 22 minutes |
+
+## What you see
+
+- The *paper* is the track, which is 72 units wide. The *mat* is the dark green surface that it lies on.
+- A *checkpoint* is a line across the paper between every two corners. The next one has two gold *posts*. A *stretch*
+  is the track from one checkpoint to the next.
+- A corner that you drift without leaving the paper is *linked*, and links in a row make a *chain*.
+- The *guide* is the colored copy of your last lap's tire marks, on the new half of the track.
+- The *gauges*, at the top left, show your lap, time and chain. A *banner* is a message, such as "Get ready".
+- The *pace notes* are the round arrows that call the corners ahead. The *pads* are the two arrows in the bottom
+  corners, which light up as you steer.
+- A car that strays far from its stretch, or turns round, is *lost*, and is *put back* on the paper.
+- The *ghost* is a pale car that replays your best run. Your *last dragon* is the last run that you finished.
+
+## What's proved, and what's only tested
+
+A proof covers every input, and a test covers only those that it tries. The proofs are about the game's rules, and
+about each of the page's actions by itself. They don't rule out a panic. That the page calls those actions at the right
+moment, with the right keys and time, is only tested. So are the handling, the camera, the best times, the sound and
+all that's drawn or written.
+
+| Subject | Proved | Only tested |
+|-|-|-|
+| The track | Its turns are the previous list, a new left, and that list reversed with left and right swapped. The checkpoints lie where the turns put them. Unfolding keeps the old ones, and swings a copy round the tip. | The curve runs from each checkpoint to the next, and the paper never touches itself. |
+| Cutting across | A lap counts exactly the checkpoints that the car drives through, in order, forward and between the posts. It isn't finished until it has them all. For this, the car's position is rounded to a whole unit. | A car that strays is lost. Another stretch's paper counts as mat, and none runs between a checkpoint's posts. |
+| Being put back | The spot depends only on the car's own stretch and where it was lost. The car gains no checkpoint or link, and stands for 0.9 seconds while the clock runs. | The spot is the nearest, and is on the paper. The car faces forward, and can be driven on. |
+| Links | A corner is linked exactly when the car drifts at least 40% of it, the corner's own way, without leaving the paper. The chain grows and ends as the rules below say. Top speed rises with each link, and is lowest on the mat. | The game tells what's a drift and what's on the paper, and the car gets up to speed. |
+| Marks | A mark is left only where the game finds paper under both rear tires, and is never rubbed out during a lap. | The game finds the paper correctly, and a drift on it leaves a mark. |
+| The guide | It has all of the last lap's marks, last first, with left and right swapped, swung round the same crease as the track. | They then lie on the new half's paper. |
+| Laps | No lap, result or checkpoint is taken back. The track unfolds once after each lap but the last, and at no other time. The car moves and its clock runs only while a lap is driven. Each result has its own lap's turns, links and time. | The laps add up to the run's time. |
+| Pausing and muting | Any run can be paused until its pull-back, and neither pausing nor resuming changes it. | Nothing moves during a pause, and the browser's question before you leave pauses the run. Muting never pauses, resumes or steers. |
+| Giving up | You go back to the title screen only if the run is over, or the question "Give up this run?" is up. Asking and going back don't change the run. Only the question and the results leave a run, and only the title screen and the results put another in its place.† | The title screen and the results never show during a run. Each answer does what it says, and a double tap can't reach "Give up". |
+| The title screen's run | Starting gives a fresh run, and pausing or resuming never hands you the title screen's. Only that screen's code steers by itself, and it never enters a best time or keeps a dragon.† | Nothing else hands you its run. |
+| The last dragon | Keeping a finished run, and bringing it back, change neither it, the ghost that it raced nor the time that it had to beat. | Every finish is kept until the next, and then looks and saves the same. This is tried on Hatchlings. |
+| The ghost | A stored ghost is refused unless it has all of its size's laps, and they add up to exactly the best time. A run starts the same with a ghost or without, and each frame depends only on the run so far, the steering and the time. | A new best replaces the ghost, and a slower run doesn't. Each run races the current one, which drives as the best run did. |
+| The gap | Your time at a checkpoint is taken as you pass it, and never changed. "to best" sets it against the ghost's at the same checkpoint of the same lap. | Each lap's own gap is right. |
+
+† The compiler checks this sentence, from which code calls which.
+
+## The rules
+
+### Driving
+
+- Each link adds one to the chain, and makes the car faster. Any other corner ends the chain, and so does leaving the
+  paper. Each lap starts a new one.
+- Checkpoints count only in order, so cutting across never skips one. Where the track nearly touches itself, progress
+  stays with the stretch that's being driven.
+- A lost car is put back on its own stretch's center line, as near as it can be to where it was lost, and facing along
+  the track. If it went past its checkpoint outside the posts, it's put one unit short, and still has to drive through.
+  It stands for 0.9 seconds while the clock runs, and then starts from rest.
+- A mark needs both rear tires on the paper, so mistakes leave gaps in the dragon, and even a linked corner can have one
+  where the tail hung out. No mark joins the two ends of a put-back. The edges of the finish straight take none either,
+  since unfolding rounds them off. The guide has only the last lap's marks.
+
+### Pausing and leaving
+
+- A key that's down goes on steering after a pause, but a finger or the mouse has to be pressed again. Only the mouse's
+  main button steers.
+- Going to another tab or window pauses the run, and lets go of the keys.
+- Mute stays in its place during a pause, and like M it leaves the menu or the question up. Any other press outside the
+  pause menu resumes.
+- "Give up this run", in the pause menu, asks first, and only "Give up" ends the run. "Go back", Esc, P or a press
+  outside the question brings the menu again.
+- From the start of a run until its results come up, the browser asks before you reload, close the tab or go back. If
+  you stay, the run is paused where it was. The final pull-back can't be paused, so it goes on.
+
+### Touch and the screen
+
+- Pause, Mute and the buttons of the pause menu and the question each count a tap once, whatever other fingers are down.
+  A tap never steers, and a finger that was steering presses nothing as it's lifted. A tap outside the menu or the
+  question counts only if it's the one finger down, so that a thumb can wait there.
+- In any window from 320 by 568 up, either way round, no banner covers a gauge, a button or a pace note. Nor does one
+  cover the car while it stands after a put-back, or in the last 0.4 seconds before a lap starts. "Back on the paper" is
+  at the left, under the gauges.
+- With the browser's forced colors, the chosen size and the pad that's steering are filled with its highlight color.
+  With reduced motion, the run behind the title screen stands still.
+
+### Your dragon
+
+- In the results, each part of the dragon has the color of the lap that added it. You can zoom into it, or save it as an
+  SVG file.
+- "Your last dragon", on the title screen, brings back its results just as they were. Only finishing another run, of
+  any size, replaces it, and looking at it enters no best time.
+
+### Racing your best
+
+- The browser keeps your best time for each size, and that run's ghost. A tie changes nothing.
+- In later runs of that size, the ghost drives each lap as your best run did, by your lap's clock and to within 4
+  units. It starts every lap with you, is put back where that run was, and waits at the finish if it gets there first.
+  If you do, it stops where it is. It's gone while the track unfolds, and from the final pull-back on.
+- The gauge "to best" is your whole run's time minus the best run's, at the last checkpoint that you passed. The banner
+  after a lap, and "To best" in the results, compare that lap alone. A gap is cut toward zero to a tenth, and is green
+  when you're ahead and red when you're behind. With no ghost there's no gauge or column.
+- A run races the best as it stood at its start, and its results keep that comparison. Whether it's a new best goes by
+  the best as it stands at its finish, which another tab may have changed.
+- A stored ghost that can't be read, or doesn't fit its size or its time, is ignored. A best from an older version of
+  the page counts as it was driven, and if it has no ghost, there's none until it's beaten.
+
+## Limits
+
+- The browser doesn't keep a run that's under way. Some phone browsers never ask before you leave, and there it's lost.
+- Closing or reloading the page loses the last dragon, even while its results are up, and nothing asks first. Save one
+  that you want to keep.
+- A lost car keeps its ground, so even a run that's left alone finishes in the end. It then replaces the last dragon
+  with one that has no skids, and sets the best time if there was none.
+- A best that took over an hour, or whose ghost the browser has no room for, keeps its time alone, and the page doesn't
+  say why. The ghost of the time that it beat is never raced again.
+- A browser has no lock on its storage, so two tabs that finish within a few milliseconds may lose one's time or ghost.
+- If you start a run muted and unmute in another tab, the run can stay silent, though its button says that the sound is
+  on. Pressing Mute twice brings the sound.
+- A and D go by place, so on a French keyboard they're Q and D. P and M go by name, with or without Caps Lock, so they do
+  nothing on a Russian one. The arrow keys and Esc work on all, but the number pad's arrows don't steer.
+- "Get ready" can cover the car until the last 0.4 seconds before the lap.
+- Stet's pages are experimental, and this one has been tried only in Chromium, with its emulation of touch and forced
+  colors. Nobody has tried a real phone or a screen reader, or listened to the sound.
+
+## The code
+
+It's a page of HTML and SVG, written in Stet.
+
     stet test           # runs the tests, a few of which need Chromium
     stet test --scripts # also runs site/test, which needs Chromium and Python
     stet prove          # proves the claims
     stet release        # writes the site to site/dist
 
-## Playing
-
-The car has no pedals. Hold **←** or **A** through blue corners, and **→** or **D** through red ones,
-or hold either half of the screen. **P** or **Esc** pauses and resumes, and **M** mutes. A key that's down
-goes on steering after a pause, but a finger or the mouse has to be pressed again.
-
-A and D go by place, so on a French keyboard they're Q and D. P and M go by name, with or without Caps Lock,
-so they do nothing on a Russian one. The arrows and Esc work on all.
-
-- A corner that you drift without leaving the paper is *linked*, and a chain of links makes the car
-  faster. Any other corner ends the chain, and so does leaving the paper. Each lap starts a new one.
-- A drift tightens or opens by itself to hold the line, so your job is the timing.
-- There's a checkpoint between every two corners. A car that strays far from its stretch, or turns
-  round, is lost. It's put "Back on the paper": on the center line, as near as it can be to where it was
-  lost, and facing the way that the track runs there. It stands for 0.9 seconds while the clock runs, and
-  then starts from rest. No mark joins the two places.
-- That spot is always on the stretch that it was driving, even if other paper is nearer. A car that went
-  past its next checkpoint outside the posts is put one unit short of it, and still has to drive through.
-- No banner covers the car while it stands after a put-back, or in the last 0.4 seconds before a lap starts, in any
-  window from 320 by 568 up, either way round. Nor does one cover a gauge, a button or a pace note. So "Back on the
-  paper" is at the left, under the gauges.
-- Since a lost car keeps its ground, even one that's never steered gets to the finish in the end.
-- A run is 6, 8 or 10 laps, and lap *n* has 2ⁿ − 1 turns. Each lap begins at the same start line.
-- With the browser's forced colors, the chosen size and the pad that's steering are filled with its highlight color.
-- The guide is the last lap's marks only. The mat takes no marks, so mistakes leave gaps in the dragon.
-  A mark needs both rear tires on the paper, so even a linked corner can have a gap where the tail hung
-  out. The edges of the finish straight take none either, since unfolding rounds them off.
-- At the end each part of the dragon has the color of the lap that added it. You can zoom into it, or save
-  it as an SVG file.
-- The browser keeps your best time for each size. It doesn't keep a run that's under way.
-- "Give up this run", in the pause menu, asks first, and only "Give up" ends the run. "Go back", Esc, P or a press
-  outside the question brings the pause menu again.
-- Mute stays in its place during a pause, and works as M does, leaving the menu or the question up. Any other press
-  outside the pause menu resumes.
-- Pause, Mute and the buttons of the pause menu and the question each count a tap once, whatever other fingers are
-  down. A tap never steers, and a finger that was steering presses nothing as it's lifted. A tap outside the menu or
-  the question counts only if it's the one finger down, so that a thumb can wait there.
-- From the start of a run until its results come up, the browser asks before a reload, closing the tab or
-  going back. If you stay, the run is paused where it was. The final pull-back can't be paused, so it goes
-  on. Some phone browsers never ask, and there the run is lost.
-- Once you've finished a run, "Your last dragon" on the title screen brings back its results, just as they
-  were. Only finishing another run, of any size, replaces it, and looking at it enters no best time. It lasts
-  until the page is closed or reloaded, and nothing asks before that, so save one that you want to keep.
-
-## Racing your best
-
-A run that sets the best time for its size leaves a ghost, which the browser keeps. A tie changes nothing.
-
-- In later runs of that size, a pale car drives each lap as your best run did, by your lap's clock and to
-  within 4 units. It starts every lap with you, is put back where that run was, and waits at the finish if
-  it gets there first. If you do, it stops where it is. It's gone while the track unfolds, and from the final
-  pull-back on.
-- "to best" is your whole run's time minus the best run's, at the last checkpoint that you passed. The banner
-  after a lap, and "To best" in the results, compare that lap alone. A gap is cut toward zero to a tenth, and
-  is green when you're ahead and red when you're behind.
-- A run races the best as it stood at its start, and its results keep that comparison, in "Your last dragon"
-  too. Whether it's a new best, and so the words under its time, go by the best as it stands at its finish,
-  which another tab may have changed.
-- **A best that took over an hour, or whose ghost the browser has no room for, keeps its time alone.** The
-  ghost of the time that it beat is never raced again.
-- A best from when a lost car went back to its last checkpoint still stands, and its ghost still jumps there.
-- A best time from before there were ghosts has none until it's beaten. A stored ghost that can't be read, or
-  doesn't fit its size or its time, is ignored. With no ghost there's no gauge or column.
-
-## The rules that it keeps
-
-The proofs are about the game's rules, and about each of the page's actions by itself. They don't rule out a panic.
-That the page calls them at the right moment, with the right keys and time, is only tested. So are the handling, the
-camera, the best times and all that's drawn or written.
-
-**Each track's turns are the previous list, one new turn, and that list reversed with left and right swapped.**
-This is proved for every track, and the new turn is always a left. It's proved too that the checkpoints lie where
-the turns put them, and that unfolding leaves the old ones in place and swings a copy of them round the tip. The
-curve between checkpoints, and that the paper never touches itself, are only tested.
-
-**Cutting across never skips a checkpoint. Where the track nearly touches itself, progress stays with the stretch
-being driven.** It's proved that a lap counts exactly the checkpoints that the car has driven through, in order,
-forward and between the posts, and isn't finished until it has them all. For this the car's position is rounded to
-a whole unit, where the paper is 72 wide. When a car is lost, that another stretch's paper counts as mat, and that
-no other paper runs between a checkpoint's posts are only tested.
-
-**A car that's put back is on the paper, faces forward, and can be driven on.** That much is only tested, and so is
-that its spot is the nearest. It's proved that the spot depends only on its own stretch and where it was lost, that
-being put back gains it no checkpoint or link, and that it stands still for its 0.9 seconds while the clock runs.
-
-**Linking drifts keeps up speed.** It's proved that a corner is linked exactly when the car drifted at least 40% of
-it, the corner's own way, without leaving the paper. A link adds one to the chain. Any other corner ends it, as does
-leaving the paper, and each lap starts from none. Top speed is proved to rise with each link, and to be lowest on the
-mat. What counts as a drift or as on the paper, and how the car gets up to speed, are only tested.
-
-**The guide is the last lap's marks, reversed.** It's proved that it has all of them, last first, with left and right
-swapped, and swung round the same crease as the track. That they then lie on the new half's paper is only tested.
-
-**The mat takes no marks.** It's proved that a mark is left only where the game finds paper under both rear tires,
-and is never rubbed out during a lap. Finding the paper is only tested, and so is that a drift on it leaves a mark.
-
-**Nothing that you've won in a run is taken back.** This is proved of laps, results and checkpoints. It's proved too
-that the track unfolds once after each lap but the last, and at no other time, that the car moves and its clock runs
-only while a lap is being driven, and that each result has its own lap's turns, links and time. Adding the laps up is
-only tested.
-
-**Pausing costs nothing of your run.** It's proved that any run can be paused until its pull-back, and that neither
-pausing nor resuming changes it. That nothing moves during a pause, and that the browser's question before you leave
-pauses the run, are only tested.
-
-**A run that's under way is given up only when you've been asked, and have said so.** It's proved that going back to
-the title screen does nothing unless the question is up or the run is over, and that asking and going back don't
-change the run. The compiler checks that only the question and the results leave a run, and that only the title screen
-and the results put another in its place. That neither of those shows during a run, which answer does what, and that
-a double tap can't reach "Give up" are only tested.
-
-**Muting never pauses, resumes or steers a run.** This is only tested, on each screen of a run, by click, tap and key.
-
-**Nothing that the game drove is given to you as yours.** The compiler checks that only the title screen's code
-steers by itself, and that it never enters a best time or keeps a dragon. It's proved that starting gives a fresh
-run, and that pausing or resuming never hands you the title screen's. That nothing else does is only tested.
-
-**The last dragon comes back just as you drew it.** It's proved that keeping a finished run, and bringing it back,
-change neither it nor the ghost that it raced. That every finish is kept until the next, and then looks and saves the
-same, is only tested, on Hatchlings.
-
-**The ghost is the run that set your best time.** This is mostly only tested: that a new best replaces the ghost and
-a slower run doesn't, that each run races the current one, and that it drives as that run did. It's proved only that
-a stored ghost is refused unless it has all of its size's laps, and they add up to exactly the best time. A browser
-has no lock on its storage, so two tabs that finish within a few milliseconds may lose one's time or ghost.
-
-**Racing it changes nothing of your run.** It's proved that a run starts the same with a ghost or without, and that
-each frame of the game depends only on the run so far, the steering and the time.
-
-**The gap compares the same checkpoint of the same lap.** It's proved that your time at each checkpoint is taken as
-you pass it and never changed, and that "to best" sets it against the ghost's time at that same checkpoint. Each
-lap's own gap is only tested.
-
-The tests check the geometry against a plain model of the paper, and the put-backs, marks and ghosts with generated
-driving. They try two tabs, a full browser, damaged ghosts and a ghost from an older page, and check that a Hatchling
-that's never lost still has the results and the saved file that it always had. Page tests play six-lap runs by the
-keys, and read back the figures and the drawing. In Chromium they use "Look closer", answer the browser's real
-question before leaving, finish all three sizes and race the Elder's ghost to its end. They also tap a run's buttons
-with a thumb down, check each kind of banner in 71 windows against wherever generated driving leaves a car standing,
-and read the pixels under forced colors. The touch and the forced colors are Chromium's emulation, and not a real phone
-or Windows. A test drives a lap with the sound on, but nobody has listened to it.
-
-## The code
-
-It's all in site/src, apart from four test scripts in site/test.
+These files are in site/src. A view's own styles are beside it, and the shared ones are in site/style.css.
 
 | Part | Files |
 |-|-|
-| The rules, with no vars or views | `turns`, `track`, `stretch`, `progress`, `car`, `lap`, `skids`, `recording`, `game`, `ghost`, on `grid` and `vector` |
+| The rules, with no vars or views | `turns`, `track`, `stretch`, `progress`, `car`, `lap`, `skids`, `recording`, `game`, `ghost`, `run`, on `grid` and `vector` |
 | Working out what to show and play | `camera`, `outlines`, `portrait`, `keepsake`, `wording`, `tune` |
-| State | `play`, `controls`, `records`, `sound` |
-| Views | `app`, `title`, `scene`, `scenery`, `dashboard`, `gap`, `pads`, `tap_button`, `finale` |
+| State | `play`, `controls`, `keys`, `records`, `sound` |
+| Views | `app`, `title`, `scene`, `scenery`, `dashboard`, `banner`, `gap`, `pads`, `corner_buttons`, `tap_button`, `pause`, `finale` |
 | Lemmas | `proofs/track` |
-| Helpers for tests | `driver`, which plays the page, and `surveyor`, the plain model of the paper |
+| Page tests by subject | `pause`, `giving_up`, `leaving`, `put_back`, `racing`, `last_dragon` |
+| Helpers for tests | `driver` plays the page, `reader` reads it, `slips` drives with generated mistakes, and `surveyor` is a plain model of the paper |
 
-Of Stet's parts it uses the look, icons, dialog, shortcuts, data_table, zoomable and the router's question
-before leaving. Steering doesn't go through shortcuts, which reports presses and not how long a key is held.
-The camera during a run doesn't use zoomable, since the game moves it and not the player.
-The question before giving up is a plain dialog and not `dialog.confirm`, which has no place for Mute, P or a second
-finger's tap.
+The other tests are beside the file that they test. `surveyor` and the spec functions repeat the code on purpose, so keep
+them apart from it.
+
+Seven scripts in site/test try the built page in Chromium, and each begins by saying what it checks. They share
+`harness.py`, which runs the browser, and `driver.py`, which plays the game.
+
+Of Stet's parts, the page uses the look, icons, dialog, shortcuts, data_table, zoomable and the router's question before
+leaving. Steering doesn't go through shortcuts, which reports presses and not how long a key is held. The camera during
+a run doesn't use zoomable, since the game moves it and not the player. The question before giving up isn't
+`dialog.confirm`, which has no place for Mute, P or a second finger's tap.

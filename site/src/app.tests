@@ -1,8 +1,23 @@
-// The page as a whole. The code's map in README.md says where each part's tests are.
-import test_tabs { css, open_tab, role, wait }
-import ./driver { open_and_start }
+// The page as a whole. README.md's map of the code says where each part's tests are.
+import test_tabs { becomes_true, css, open_tab, role, wait }
+import ./driver { hold, open_and_start }
+import ./reader { text_of }
 
 with test_tabs
+
+test "the first two laps go as README.md shows a new player" {
+  set_time_limit(120s)
+  tab = open_and_start(:hatchling, frame_rate: each(30, 60, 144))
+  hold(tab, "left", 4500ms)
+  expect text_of(tab, ".banner h2, .banner p") == "Lap 1 in 0:02.1 | 1 of 1 turn linked"
+
+  expect becomes_true(5s, () => tab.is_visible("Get ready: 3 turns"))
+  tab.key_down("left")
+  expect becomes_true(5s, () => tab.count(css(".pace-notes .now.right")) == 1)
+  tab.key_up("left")
+  tab.key_down("right")
+  expect becomes_true(3s, () => tab.is_visible("3 of 3 turns linked"))
+}
 
 test "on a screen that stalls, the game slows down" {
   tab = open_and_start(:dragon)
